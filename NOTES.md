@@ -1,0 +1,22 @@
+# Notes
+
+## Open questions about the spec
+- **Does a mark wake a key that's parked or delayed?** Here it does, at once. A mark says that the
+  key has changed, so the worker's last answer may no longer hold.
+- **What if a key is marked during its run, and the worker then parks or delays it?** The mark
+  wins: the key is ready at once, and the parking or the delay is dropped. Keeping both would cause
+  a second extra run.
+- **Is an event about one key, or about all of them?** All of them: a report wakes every key that's
+  parked on that kind. A kind can hold data, as in `disk_freed(node)`, to narrow that.
+
+## Rules that must always hold
+1. A key is never held by two workers.
+2. Marking a key during its run causes exactly one more run, however often it's marked.
+3. A parked key never misses an event that it asked for, even one that came during its run, just
+   before it was parked.
+4. Marking a key that's already ready adds no run, and doesn't cost it its place in line.
+5. No key is lost or passed over. It stays until a worker finishes it, and ready keys are taken in
+   the order in which they became ready.
+6. A key isn't run before its delay is over, or while it's parked, unless it's marked or an event
+   that it asked for is reported.
+7. Every key is in exactly one place, and the queue's explanation names that place.

@@ -1,0 +1,3 @@
+// A work queue for programs that keep things in a desired state.
+
+pub module
