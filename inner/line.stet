@@ -1,0 +1,43 @@
+// The keys that will run without anything else having to happen, in the order that they come due.
+//
+// Ready keys and delayed keys share the line, and a key is ready once its time has come. So nothing
+// has to move a key when its delay ends, and a later mark can't get ahead of it.
+import sorted
+
+// The ticket orders the keys that are due at the same time.
+pub data Place<Note: Copy + Owned> { due: MonotonicTime, ticket: Int, note: Note }
+
+pub type Line<K: Key + Copy + Owned, Note: Copy + Owned> {
+  pub readonly places: Map<K, Place<Note>>,
+  order: sorted.SortedMap<(MonotonicTime, Int), K>,
+  next_ticket: Int,
+}
+
+pub fn Line.new() -> Line<K, Note> {
+  Line { places: Map(), order: sorted.SortedMap.new(), next_ticket: 0 }
+}
+
+// Puts a key behind all those that are due by the same time. If it had a place, it gives that up.
+pub fn Line.put(edit self, take key: K, due: MonotonicTime, take note: Note) {
+  ticket = @next_ticket
+  @next_ticket += 1
+  if @places.put(key, Place { due, ticket, note }) is some(earlier) {
+    _ = @order.remove((earlier.due, earlier.ticket))
+  }
+
+  _ = @order.put((due, ticket), key)
+}
+
+// Removes the key at the front and returns it with its note, unless it isn't due yet.
+pub fn Line.pop_due(edit self, now: MonotonicTime) -> (K, Note)? {
+  if (try @first_due()) > now { return none }
+  first = try @order.pop_first()
+  place = @places.swap_remove(first.value) else panic("a key in line has a place")
+  (first.value, place.note)
+}
+
+pub fn Line.first_due(self) -> MonotonicTime? { (try @order.first()).key.0 }
+
+pub fn Line.is_due(self, key: K, now: MonotonicTime) -> Bool {
+  @places.get(key) is some(place) and place.due <= now
+}
