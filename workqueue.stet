@@ -12,8 +12,13 @@ import ./inner/runs { Runs }
 // A key is in at most one of these parts. The queue keeps nothing about a key that's in none.
 pub type Queue<K: Key + Copy + Owned> { line: Line<K, Reason>, runs: Runs<K> }
 
+// What a worker says at the end of a run.
+// - `done`: the key needs nothing more until it's marked.
+// - `later`: run it again after this long. With no time, or less, it joins the back of the line.
+pub type Outcome = done | later(Duration)
+
 // Why a key is to run. If there were several causes, this is the one that made it ready.
-pub type Reason = marked | marked_during_run
+pub type Reason = marked | marked_during_run | delay_ended
 
 // One worker's hold on a key. Nobody else gets the key until this is passed to `finish`.
 pub type Run<K: Key + Copy + Owned> { pub readonly key: K, pub readonly reason: Reason, id: Int }
@@ -27,8 +32,8 @@ NotRunning is Shown {
 
 pub fn Queue.new() -> Queue<K> { Queue { line: Line.new(), runs: Runs.new() } }
 
-// Says that a key needs attention. A key that's already ready keeps its place. A key that's running
-// becomes ready again when that run is finished.
+// Says that a key needs attention. A key that's already ready keeps its place, and one that's
+// delayed is ready at once. A key that's running becomes ready again when that run is finished.
 pub fn Queue.mark(edit self, take key: K, now: MonotonicTime) {
   if @runs.mark(key) or @line.is_due(key, now) { return }
   @line.put(key, now, :marked)
@@ -41,10 +46,21 @@ pub fn Queue.next(edit self, now: MonotonicTime) -> Run<K>? {
   Run { key, reason, id }
 }
 
-// Ends a run that this queue started. If the key was marked during it, the key is ready again.
-pub fn Queue.finish(edit self, run: Run<K>, now: MonotonicTime) fails NotRunning {
+// Ends a run that this queue started. If the key was marked during it, the key is ready again,
+// whatever the outcome, since the worker may have decided that before the key changed.
+pub fn Queue.finish(edit self, run: Run<K>, outcome: Outcome, now: MonotonicTime) fails NotRunning {
   hold = @runs.holds.get(run.key) else fail NotRunning {}
   if hold.id != run.id { fail NotRunning {} }
-  if hold.is_marked { @line.put(run.key, now, :marked_during_run) }
+
+  match outcome {
+    _ if hold.is_marked => @line.put(run.key, now, :marked_during_run)
+    :done => {}
+    :later(delay) => @line.put(run.key, now + max(delay, 0s), :delay_ended)
+  }
+
   @runs.end(run.key)
 }
+
+// Returns the earliest time at which `next` has a key, which is past if one is ready. It's none if
+// no key is ready or delayed. Any call that changes the queue may change it.
+pub fn Queue.next_due(self) -> MonotonicTime? { @line.first_due() }

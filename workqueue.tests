@@ -15,7 +15,7 @@ fn drain(edit queue: Jobs, now: MonotonicTime) -> List<(Text, Reason)> {
   var seen = List<(Text, Reason)>()
   while queue.next(now) is some(run) {
     seen.push((run.key, run.reason))
-    queue.finish(run, now)
+    queue.finish(run, :done, now)
   }
 
   seen
@@ -35,18 +35,63 @@ test "marks during a run cause one more run, after the first has ended" {
   for _ in 0..each(1, 3) { queue.mark("a", at(1)) }
   expect queue.next(at(1)) is none
   queue.mark("b", at(2))
-  queue.finish(run, at(3))
+  queue.finish(run, :done, at(3))
   expect drain(edit queue, at(3)) == [("b", :marked), ("a", :marked_during_run)]
 }
 
 test "a run can't be finished twice, even once its key is running again" {
   var queue = Jobs.new()
   first = start(edit queue, "a", at(0))
-  queue.finish(first, at(0))
-  expect queue.finish(first, at(0)) fails NotRunning {}
+  queue.finish(first, :done, at(0))
+  expect queue.finish(first, :done, at(0)) fails NotRunning {}
 
   _ = start(edit queue, "a", at(0))
   queue.mark("a", at(0))
-  expect queue.finish(first, at(0)) fails NotRunning {}
+  expect queue.finish(first, :done, at(0)) fails NotRunning {}
   expect queue.next(at(0)) is none
+}
+
+test "a delayed key is ready from the moment that its delay ends" {
+  var queue = Jobs.new()
+  queue.finish(start(edit queue, "a", at(0)), :later(5s), at(1))
+  expect queue.next_due() == at(6)
+  expect queue.next(at(6) - 1us) is none
+  expect drain(edit queue, at(6)) == [("a", :delay_ended)]
+  expect queue.next_due() is none
+}
+
+test "a key whose delay has ended stays ahead of later marks, its own included" {
+  var queue = Jobs.new()
+  queue.finish(start(edit queue, "a", at(0)), :later(5s), at(0))
+  queue.mark("b", at(4))
+  queue.mark("c", at(6))
+  queue.mark("a", at(7))
+  expect drain(edit queue, at(7)) == [("b", :marked), ("a", :delay_ended), ("c", :marked)]
+}
+
+test "a mark replaces a delay, whether it comes before or after the run ends" {
+  var queue = Jobs.new()
+  a = start(edit queue, "a", at(0))
+  b = start(edit queue, "b", at(0))
+  queue.mark("a", at(0))
+  queue.finish(a, :later(each(5s, forever)), at(0))
+  queue.finish(b, :later(each(5s, forever)), at(0))
+  queue.mark("b", at(1))
+  expect drain(edit queue, at(1)) == [("a", :marked_during_run), ("b", :marked)]
+  expect queue.next_due() is none
+}
+
+test "a delay of nothing or less doesn't jump the line" {
+  var queue = Jobs.new()
+  run = start(edit queue, "a", at(0))
+  queue.mark("b", at(1))
+  queue.finish(run, :later(each(0s, -1m)), at(1))
+  expect drain(edit queue, at(1)) == [("b", :marked), ("a", :delay_ended)]
+}
+
+test "the longest delay doesn't wrap around" {
+  var queue = Jobs.new()
+  now = Clock.monotonic()
+  queue.finish(start(edit queue, "a", now), :later(Duration.from_seconds(Int.max_value())), now)
+  expect queue.next(now + 1_000_000h) is none
 }
