@@ -7,21 +7,33 @@
 pub module
 
 import ./inner/line { Line }
+import ./inner/parking { Parking }
 import ./inner/runs { Runs }
 
-// A key is in at most one of these parts. The queue keeps nothing about a key that's in none.
-pub type Queue<K: Key + Copy + Owned> { line: Line<K, Reason>, runs: Runs<K> }
+// K names a thing that needs attention, and Kind is a kind of event. A key is in at most one of
+// these parts, and the queue keeps nothing about a key that's in none.
+pub type Queue<K: Key + Copy + Owned, Kind: Key + Copy + Owned> {
+  line: Line<K, Reason<Kind>>,
+  runs: Runs<K>,
+  parking: Parking<K, Kind>,
+}
 
 // What a worker says at the end of a run.
 // - `done`: the key needs nothing more until it's marked.
 // - `later`: run it again after this long. With no time, or less, it joins the back of the line.
-pub type Outcome = done | later(Duration)
+// - `park`: run it again when any of these kinds of event is reported. With no kinds, only a mark
+//   wakes it.
+pub type Outcome<Kind: Copy + Owned> = done | later(Duration) | park(List<Kind>)
 
 // Why a key is to run. If there were several causes, this is the one that made it ready.
-pub type Reason = marked | marked_during_run | delay_ended
+pub type Reason<Kind: Copy + Owned> = marked | marked_during_run | delay_ended | event(Kind)
 
 // One worker's hold on a key. Nobody else gets the key until this is passed to `finish`.
-pub type Run<K: Key + Copy + Owned> { pub readonly key: K, pub readonly reason: Reason, id: Int }
+pub type Run<K: Copy + Owned, Kind: Copy + Owned> {
+  pub readonly key: K,
+  pub readonly reason: Reason<Kind>,
+  id: Int,
+}
 
 // The run had already been finished.
 pub data NotRunning {}
@@ -30,17 +42,29 @@ NotRunning is Shown {
   fn text(self) -> Text { "that run isn't in progress in this queue" }
 }
 
-pub fn Queue.new() -> Queue<K> { Queue { line: Line.new(), runs: Runs.new() } }
+pub fn Queue.new() -> Queue<K, Kind> {
+  Queue { line: Line.new(), runs: Runs.new(), parking: Parking.new() }
+}
 
 // Says that a key needs attention. A key that's already ready keeps its place, and one that's
-// delayed is ready at once. A key that's running becomes ready again when that run is finished.
+// delayed or parked is ready at once. One that's running is ready again when that run is finished.
 pub fn Queue.mark(edit self, take key: K, now: MonotonicTime) {
   if @runs.mark(key) or @line.is_due(key, now) { return }
+  @parking.remove(key)
   @line.put(key, now, :marked)
 }
 
+// Says that an event has happened. The keys that are parked on its kind become ready, in the order
+// that they were parked.
+pub fn Queue.report(edit self, kind: Kind, now: MonotonicTime) {
+  for key in @parking.waiting_for(kind) {
+    @parking.remove(key)
+    @line.put(key, now, :event(kind))
+  }
+}
+
 // Starts a run of the key that has been ready the longest, or returns none if no key is ready.
-pub fn Queue.next(edit self, now: MonotonicTime) -> Run<K>? {
+pub fn Queue.next(edit self, now: MonotonicTime) -> Run<K, Kind>? {
   (key, reason) = try @line.pop_due(now)
   id = @runs.begin(key, now)
   Run { key, reason, id }
@@ -48,7 +72,8 @@ pub fn Queue.next(edit self, now: MonotonicTime) -> Run<K>? {
 
 // Ends a run that this queue started. If the key was marked during it, the key is ready again,
 // whatever the outcome, since the worker may have decided that before the key changed.
-pub fn Queue.finish(edit self, run: Run<K>, outcome: Outcome, now: MonotonicTime) fails NotRunning {
+pub fn Queue.finish(edit self, run: Run<K, Kind>, take outcome: Outcome<Kind>, now: MonotonicTime)
+    fails NotRunning {
   hold = @runs.holds.get(run.key) else fail NotRunning {}
   if hold.id != run.id { fail NotRunning {} }
 
@@ -56,6 +81,7 @@ pub fn Queue.finish(edit self, run: Run<K>, outcome: Outcome, now: MonotonicTime
     _ if hold.is_marked => @line.put(run.key, now, :marked_during_run)
     :done => {}
     :later(delay) => @line.put(run.key, now + max(delay, 0s), :delay_ended)
+    :park(kinds) => @parking.add(run.key, kinds, now)
   }
 
   @runs.end(run.key)

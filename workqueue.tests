@@ -1,9 +1,10 @@
-type Jobs = Queue<Text>
+type Event = disk | network | quota
+type Jobs = Queue<Text, Event>
 
 fn at(seconds: Int) -> MonotonicTime { MonotonicTime.distant_past() + 1h + seconds * 1s }
 
 // Marks a key and starts its run, in a queue where nothing else is ready.
-fn start(edit queue: Jobs, key: Str, now: MonotonicTime) -> Run<Text> {
+fn start(edit queue: Jobs, key: Str, now: MonotonicTime) -> Run<Text, Event> {
   queue.mark(key, now)
   run = queue.next(now) else panic("the key should be ready")
   expect run.key == key
@@ -11,8 +12,8 @@ fn start(edit queue: Jobs, key: Str, now: MonotonicTime) -> Run<Text> {
 }
 
 // Runs every ready key to its end, and returns them in order.
-fn drain(edit queue: Jobs, now: MonotonicTime) -> List<(Text, Reason)> {
-  var seen = List<(Text, Reason)>()
+fn drain(edit queue: Jobs, now: MonotonicTime) -> List<(Text, Reason<Event>)> {
+  var seen = List<(Text, Reason<Event>)>()
   while queue.next(now) is some(run) {
     seen.push((run.key, run.reason))
     queue.finish(run, :done, now)
@@ -94,4 +95,41 @@ test "the longest delay doesn't wrap around" {
   now = Clock.monotonic()
   queue.finish(start(edit queue, "a", now), :later(Duration.from_seconds(Int.max_value())), now)
   expect queue.next(now + 1_000_000h) is none
+}
+
+test "an event wakes just the keys that are parked on its kind, oldest first" {
+  var queue = Jobs.new()
+  queue.finish(start(edit queue, "a", at(0)), :park([:disk, :network]), at(0))
+  queue.finish(start(edit queue, "b", at(0)), :park([:quota]), at(0))
+  queue.finish(start(edit queue, "c", at(0)), :park([:network, :network]), at(0))
+  queue.finish(start(edit queue, "d", at(0)), :later(1h), at(0))
+  expect queue.next(at(1)) is none
+  queue.report(:network, at(1))
+  expect drain(edit queue, at(1)) == [("a", :event(:network)), ("c", :event(:network))]
+
+  // Once a key has been woken, its other kinds no longer count.
+  queue.report(:disk, at(2))
+  expect queue.next(at(2)) is none
+}
+
+test "a mark replaces a parking, whether it comes before or after the run ends" {
+  var queue = Jobs.new()
+  a = start(edit queue, "a", at(0))
+  b = start(edit queue, "b", at(0))
+  queue.mark("a", at(0))
+  queue.finish(a, :park([:disk]), at(0))
+  queue.finish(b, :park([:disk]), at(0))
+  queue.mark("b", at(1))
+  expect drain(edit queue, at(1)) == [("a", :marked_during_run), ("b", :marked)]
+  queue.report(:disk, at(2))
+  expect queue.next(at(2)) is none
+}
+
+test "a key that's parked on nothing waits for a mark" {
+  var queue = Jobs.new()
+  queue.finish(start(edit queue, "a", at(0)), :park([]), at(0))
+  for kind in Event.all { queue.report(kind, at(1)) }
+  expect queue.next(at(1)) is none
+  queue.mark("a", at(2))
+  expect drain(edit queue, at(2)) == [("a", :marked)]
 }
