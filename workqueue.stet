@@ -14,19 +14,24 @@ import ./inner/runs { Runs }
 // these parts, and the queue keeps nothing about a key that's in none.
 pub type Queue<K: Key + Copy + Owned, Kind: Key + Copy + Owned> {
   line: Line<K, Reason<Kind>>,
-  runs: Runs<K>,
+  runs: Runs<K, Kind>,
   parking: Parking<K, Kind>,
 }
 
 // What a worker says at the end of a run.
 // - `done`: the key needs nothing more until it's marked.
 // - `later`: run it again after this long. With no time, or less, it joins the back of the line.
-// - `park`: run it again when any of these kinds of event is reported. With no kinds, only a mark
-//   wakes it.
+// - `park`: run it again when any of these kinds of event is reported, or at once if one was
+//   reported during this run. With no kinds, only a mark wakes it.
 pub type Outcome<Kind: Copy + Owned> = done | later(Duration) | park(List<Kind>)
 
 // Why a key is to run. If there were several causes, this is the one that made it ready.
-pub type Reason<Kind: Copy + Owned> = marked | marked_during_run | delay_ended | event(Kind)
+pub type Reason<Kind: Copy + Owned> =
+  | marked
+  | marked_during_run
+  | delay_ended
+  | event(Kind)
+  | event_during_run(Kind)
 
 // One worker's hold on a key. Nobody else gets the key until this is passed to `finish`.
 pub type Run<K: Copy + Owned, Kind: Copy + Owned> {
@@ -55,8 +60,9 @@ pub fn Queue.mark(edit self, take key: K, now: MonotonicTime) {
 }
 
 // Says that an event has happened. The keys that are parked on its kind become ready, in the order
-// that they were parked.
+// that they were parked. Each run in progress remembers it, in case its key is about to be parked.
 pub fn Queue.report(edit self, kind: Kind, now: MonotonicTime) {
+  @runs.hear(kind)
   for key in @parking.waiting_for(kind) {
     @parking.remove(key)
     @line.put(key, now, :event(kind))
@@ -81,7 +87,10 @@ pub fn Queue.finish(edit self, run: Run<K, Kind>, take outcome: Outcome<Kind>, n
     _ if hold.is_marked => @line.put(run.key, now, :marked_during_run)
     :done => {}
     :later(delay) => @line.put(run.key, now + max(delay, 0s), :delay_ended)
-    :park(kinds) => @parking.add(run.key, kinds, now)
+    :park(kinds) => match kinds.first_where(kind => @runs.has_heard(run.key, kind)) {
+      some(kind) => @line.put(run.key, now, :event_during_run(kind))
+      none => @parking.add(run.key, kinds, now)
+    }
   }
 
   @runs.end(run.key)

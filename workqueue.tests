@@ -133,3 +133,43 @@ test "a key that's parked on nothing waits for a mark" {
   queue.mark("a", at(2))
   expect drain(edit queue, at(2)) == [("a", :marked)]
 }
+
+test "an event that comes just before a key is parked isn't missed" {
+  var queue = Jobs.new()
+  run = start(edit queue, "a", at(0))
+  queue.report(:network, at(0))
+  queue.finish(run, :park([:disk, :network]), at(0))
+
+  // The event is used up by that one rerun.
+  rerun = queue.next(at(0)) else panic("the key should be ready")
+  expect rerun.reason == :event_during_run(:network)
+  queue.finish(rerun, :park([:disk, :network]), at(0))
+  expect queue.next(at(0)) is none
+}
+
+test "an event counts for the runs that it came during, though every time ties" {
+  var queue = Jobs.new()
+  before = start(edit queue, "before", at(0))
+  queue.report(:disk, at(0))
+  after = start(edit queue, "after", at(0))
+  queue.finish(after, :park([:disk]), at(0))
+  queue.finish(before, :park([:disk]), at(0))
+  expect drain(edit queue, at(0)) == [("before", :event_during_run(:disk))]
+}
+
+test "an event during a run only matters if the key is parked on its kind" {
+  var queue = Jobs.new()
+  run = start(edit queue, "a", at(0))
+  queue.report(:network, at(0))
+  queue.finish(run, each(:done, :later(1h), :park([:disk])), at(0))
+  expect queue.next(at(0)) is none
+}
+
+test "a mark and an event during one run cause a single rerun" {
+  var queue = Jobs.new()
+  run = start(edit queue, "a", at(0))
+  queue.report(:disk, at(0))
+  queue.mark("a", at(0))
+  queue.finish(run, :park([:disk]), at(0))
+  expect drain(edit queue, at(0)) == [("a", :marked_during_run)]
+}

@@ -1,10 +1,20 @@
 // The keys that workers hold, and what has happened to each since its run began.
+//
+// An event is stored once, and not for each run, so a report costs the same however many workers
+// there are. Runs and events are ordered by the runs' ids, since their times could tie.
 
 pub data Hold { id: Int, since: MonotonicTime, is_marked: Bool }
 
-pub type Runs<K: Key + Copy + Owned> { pub readonly holds: Map<K, Hold>, next_id: Int }
+pub type Runs<K: Key + Copy + Owned, Kind: Key + Copy + Owned> {
+  pub readonly holds: Map<K, Hold>,
+  next_id: Int,
+  heard_below: Map<Kind, Int>,  // The runs with lower ids began before the kind's latest report.
+  kept_by_sweep: Size,          // How many kinds the last sweep left.
+}
 
-pub fn Runs.new() -> Runs<K> { Runs { holds: Map(), next_id: 0 } }
+pub fn Runs.new() -> Runs<K, Kind> {
+  Runs { holds: Map(), next_id: 0, heard_below: Map(), kept_by_sweep: 0 }
+}
 
 // Begins a run, and returns an id that no earlier run had.
 pub fn Runs.begin(edit self, take key: K, now: MonotonicTime) -> Int {
@@ -21,4 +31,33 @@ pub fn Runs.mark(edit self, key: K) -> Bool {
   true
 }
 
-pub fn Runs.end(edit self, key: K) { @holds.swap_remove(key) }
+// Notes an event for every run that's in progress.
+pub fn Runs.hear(edit self, kind: Kind) {
+  if @holds.is_empty() { return }
+
+  // A sweep visits every run and every kind, so it waits until enough new kinds have paid for it.
+  if @heard_below.size >= 2 * @kept_by_sweep + @holds.size { @sweep() }
+  @heard_below.set(kind, @next_id)
+}
+
+// Whether the key is running, and an event of this kind has been reported since that run began.
+pub fn Runs.has_heard(self, key: K, kind: Kind) -> Bool {
+  @holds.get(key) is some(hold) and @heard_below.get(kind) is some(limit) and hold.id < limit
+}
+
+pub fn Runs.end(edit self, key: K) {
+  @holds.swap_remove(key)
+  if @holds.is_empty() {
+    @heard_below = Map()
+    @kept_by_sweep = 0
+  }
+}
+
+// Forgets the events that came before every run in progress. Kinds can hold data, so a queue that's
+// never idle would otherwise grow without end.
+fn Runs.sweep(edit self) {
+  var oldest = @next_id
+  for _, hold in @holds { oldest = min(oldest, hold.id) }
+  @heard_below.retain((_, limit) => oldest < limit)
+  @kept_by_sweep = @heard_below.size
+}
