@@ -6,7 +6,9 @@
 
 pub module
 
-import ./inner/line { Line }
+part status
+
+import ./inner/line { Line, Place }
 import ./inner/parking { Parking }
 import ./inner/runs { Runs }
 
@@ -24,14 +26,6 @@ pub type Queue<K: Key + Copy + Owned, Kind: Key + Copy + Owned> {
 // - `park`: run it again when any of these kinds of event is reported, or at once if one was
 //   reported during this run. With no kinds, only a mark wakes it.
 pub type Outcome<Kind: Copy + Owned> = done | later(Duration) | park(List<Kind>)
-
-// Why a key is to run. If there were several causes, this is the one that made it ready.
-pub type Reason<Kind: Copy + Owned> =
-  | marked
-  | marked_during_run
-  | delay_ended
-  | event(Kind)
-  | event_during_run(Kind)
 
 // One worker's hold on a key. Nobody else gets the key until this is passed to `finish`.
 pub type Run<K: Copy + Owned, Kind: Copy + Owned> {
@@ -99,3 +93,38 @@ pub fn Queue.finish(edit self, run: Run<K, Kind>, take outcome: Outcome<Kind>, n
 // Returns the earliest time at which `next` has a key, which is past if one is ready. It's none if
 // no key is ready or delayed. Any call that changes the queue may change it.
 pub fn Queue.next_due(self) -> MonotonicTime? { @line.first_due() }
+
+// Says where a key is, and what it's waiting for.
+pub fn Queue.explain(self, key: K, now: MonotonicTime) -> Status<Kind> {
+  if @runs.holds.get(key) is some(hold) {
+    events = @runs.events_heard(hold)
+    :running(Running { elapsed: now - hold.since, is_marked: hold.is_marked, events })
+  } else if @line.places.get(key) is some(place) {
+    status_in_line(place, @line.count_ahead(place), now)
+  } else if @parking.spots.get(key) is some(spot) {
+    :parked(Parked { kinds: spot.kinds, waited: now - spot.since })
+  } else {
+    :idle
+  }
+}
+
+// Explains every key that isn't idle. The running keys come first, oldest first, then the ready and
+// the delayed ones in the order that they'll run, and then the parked ones, oldest first.
+pub fn Queue.explain_all(self, now: MonotonicTime) -> List<(K, Status<Kind>)> {
+  var all = @runs.keys().map(key => (key, @explain(key, now)))
+  for ahead, key in @line.keys() {
+    all.push((key, status_in_line(@line.places[key], ahead, now)))
+  }
+
+  for key in @parking.keys() { all.push((key, @explain(key, now))) }
+  all
+}
+
+fn status_in_line<Kind: Key + Copy + Owned>(
+  place: Place<Reason<Kind>>,
+  ahead: Int,
+  now: MonotonicTime,
+) -> Status<Kind> {
+  if place.due > now { return :delayed(Delayed { left: place.due - now }) }
+  :ready(Ready { reason: place.note, waited: now - place.due, ahead })
+}

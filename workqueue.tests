@@ -173,3 +173,37 @@ test "a mark and an event during one run cause a single rerun" {
   queue.finish(run, :park([:disk]), at(0))
   expect drain(edit queue, at(0)) == [("a", :marked_during_run)]
 }
+
+test "every key is explained, in the order that it will be dealt with" {
+  var queue = Jobs.new()
+  queue.finish(start(edit queue, "blocked", at(0)), :park([:disk, :quota]), at(1))
+  queue.finish(start(edit queue, "stuck", at(1)), :park([]), at(2))
+  queue.finish(start(edit queue, "woken", at(2)), :park([:network]), at(2))
+  queue.finish(start(edit queue, "resting", at(2)), :later(1m), at(3))
+  queue.finish(start(edit queue, "rested", at(3)), :later(5s), at(3))
+  queue.finish(start(edit queue, "finished", at(3)), :done, at(3))
+  _ = start(edit queue, "changed", at(4))
+  queue.mark("changed", at(5))
+  queue.mark("fresh", at(5))
+  queue.mark("new", at(6))
+  queue.report(:network, at(7))
+  _ = queue.next(at(9))
+
+  all = queue.explain_all(at(10))
+  expect all.map(((key, status)) => "{key}: {status}") == [
+    "changed: running for 6s, marked to run again, has seen network",
+    "fresh: running for 1s",
+    "new: ready for 4s with 0 keys ahead, because it was marked",
+    "woken: ready for 3s with 1 key ahead, because network was reported",
+    "rested: ready for 2s with 2 keys ahead, because its delay ended",
+    "resting: delayed for another 53s",
+    "blocked: parked for 9s, until disk or quota",
+    "stuck: parked for 8s, until it's marked",
+  ]
+
+  for (key, status) in all { expect queue.explain(key, at(10)) == status }
+  expect "{queue.explain(each("finished", "unknown"), at(10))}" == "idle"
+}
+
+expect "{Reason<Event>.marked_during_run}" == "it was marked during its last run"
+expect "{Reason<Event>.event_during_run(:disk)}" == "disk was reported during its last run"

@@ -41,3 +41,10 @@ pub fn Line.first_due(self) -> MonotonicTime? { (try @order.first()).key.0 }
 pub fn Line.is_due(self, key: K, now: MonotonicTime) -> Bool {
   @places.get(key) is some(place) and place.due <= now
 }
+
+pub fn Line.count_ahead(self, place: Place<Note>) -> Int {
+  @order.iter().less_than((place.due, place.ticket)).count()
+}
+
+// Returns the keys from front to back.
+pub fn Line.keys(self) -> List<K> { @order.values() }

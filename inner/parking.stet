@@ -34,7 +34,13 @@ pub fn Parking.remove(edit self, key: K) {
 
 // Returns the keys that are parked on a kind, in the order that they were parked.
 pub fn Parking.waiting_for(self, kind: Kind) -> List<K> {
-  var keys = (@by_kind.get(kind) else return []).keys()
+  if @by_kind.get(kind) is some(keys) { @oldest_first(keys.keys()) } else { [] }
+}
+
+// Returns all the keys, in the order that they were parked.
+pub fn Parking.keys(self) -> List<K> { @oldest_first(@spots.keys()) }
+
+fn Parking.oldest_first(self, take keys: List<K>) -> List<K> {
   keys.sort_by_int(key => @spots[key].ticket)
   keys
 }

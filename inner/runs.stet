@@ -45,6 +45,18 @@ pub fn Runs.has_heard(self, key: K, kind: Kind) -> Bool {
   @holds.get(key) is some(hold) and @heard_below.get(kind) is some(limit) and hold.id < limit
 }
 
+pub fn Runs.events_heard(self, hold: Hold) -> Set<Kind> {
+  var kinds = Set<Kind>()
+  for kind, limit in @heard_below {
+    if hold.id < limit { kinds.add(kind) }
+  }
+
+  kinds
+}
+
+// Returns the keys in the order that their runs began.
+pub fn Runs.keys(self) -> List<K> { @holds.keys().sorted_by(key => @holds[key].id) }
+
 pub fn Runs.end(edit self, key: K) {
   @holds.swap_remove(key)
   if @holds.is_empty() {

@@ -1,0 +1,67 @@
+// The queue's explanations, and their wording.
+part of workqueue
+
+// Why a key is to run. If there were several causes, this is the one that made it ready.
+pub type Reason<Kind: Copy + Owned> =
+  | marked
+  | marked_during_run
+  | delay_ended
+  | event(Kind)
+  | event_during_run(Kind)
+
+// Where a key is. An idle key needs nothing, or was never marked.
+pub type Status<Kind: Key + Copy + Owned> =
+  | idle
+  | ready(Ready<Kind>)
+  | running(Running<Kind>)
+  | delayed(Delayed)
+  | parked(Parked<Kind>)
+
+// The key is waiting for a worker, behind `ahead` other keys.
+pub data Ready<Kind: Copy + Owned> { reason: Reason<Kind>, waited: Duration, ahead: Int }
+
+// A worker holds the key. `is_marked` and `events` say what has happened since that run began.
+pub data Running<Kind: Key + Copy + Owned> { elapsed: Duration, is_marked: Bool, events: Set<Kind> }
+
+// The key is waiting for its delay to end.
+pub data Delayed { left: Duration }
+
+// The key is waiting for an event of any of these kinds.
+pub data Parked<Kind: Copy + Owned> { kinds: List<Kind>, waited: Duration }
+
+pub Reason<Kind: Shown + Copy + Owned> is Shown {
+  fn text(self) -> Text {
+    match self {
+      :marked => "it was marked"
+      :marked_during_run => "it was marked during its last run"
+      :delay_ended => "its delay ended"
+      :event(kind) => "{kind} was reported"
+      :event_during_run(kind) => "{kind} was reported during its last run"
+    }
+  }
+}
+
+pub Status<Kind: Shown + Key + Copy + Owned> is Shown {
+  fn text(self) -> Text {
+    match self {
+      :idle => "idle"
+      :ready(ready) => "ready for {ready.waited} with {ready.ahead.with_noun("key", "keys")} ahead, because {ready.reason}"
+      :running(running) => {
+        var text = "running for {running.elapsed}"
+        if running.is_marked { text += ", marked to run again" }
+        if not running.events.is_empty() {
+          text += ", has seen {listed(running.events.keys(), " and ")}"
+        }
+
+        text
+      }
+      :delayed(delayed) => "delayed for another {delayed.left}"
+      :parked(parked) if parked.kinds.is_empty() => "parked for {parked.waited}, until it's marked"
+      :parked(parked) => "parked for {parked.waited}, until {listed(parked.kinds, " or ")}"
+    }
+  }
+}
+
+fn listed<Kind: Shown>(kinds: [Kind], separator: Str) -> Text {
+  kinds.map(kind => "{kind}").join(separator)
+}
