@@ -6,7 +6,7 @@
 
 pub module
 
-part status
+part status, terms
 
 import ./inner/line { Line, Place }
 import ./inner/parking { Parking }
@@ -19,6 +19,8 @@ pub type Queue<K: Key + Copy + Owned, Kind: Key + Copy + Owned> {
   runs: Runs<K, Kind>,
   parking: Parking<K, Kind>,
 }
+  claim every key, _ in @runs.holds { not @line.places.has(key) and not @parking.spots.has(key) }
+  claim every key, _ in @parking.spots { not @line.places.has(key) }
 
 // What a worker says at the end of a run.
 // - `done`: the key needs nothing more until it's marked.
@@ -42,12 +44,31 @@ NotRunning is Shown {
 }
 
 pub fn Queue.new() -> Queue<K, Kind> {
+  claim every key: K { result.is_idle(key) }
+
   Queue { line: Line.new(), runs: Runs.new(), parking: Parking.new() }
 }
 
 // Says that a key needs attention. A key that's already ready keeps its place, and one that's
 // delayed or parked is ready at once. One that's running is ready again when that run is finished.
 pub fn Queue.mark(edit self, take key: K, now: MonotonicTime) {
+  claim if (old self).is_running(key) {
+    @was_marked_during_run(key)
+      and @runs.holds[key].id == (old @runs.holds)[key].id
+      and every kind: Kind {
+        @heard_during_run(key, kind) == (old self).heard_during_run(key, kind)
+      }
+  } else if (old self).is_ready(key, now) {
+    @keeps(old self, key)
+  } else {
+    @due(key) == now and every other: K {
+      if (old self).is_ready(other, now) { @is_ahead(other, key) }
+    }
+  }
+
+  claim every other: K { other == key or @keeps(old self, other) }
+  claim @runs.next_id == old @runs.next_id
+
   if @runs.mark(key) or @line.is_due(key, now) { return }
   @parking.remove(key)
   @line.put(key, now, :marked)
@@ -56,8 +77,31 @@ pub fn Queue.mark(edit self, take key: K, now: MonotonicTime) {
 // Says that an event has happened. The keys that are parked on its kind become ready, in the order
 // that they were parked. Each run in progress remembers it, in case its key is about to be parked.
 pub fn Queue.report(edit self, kind: Kind, now: MonotonicTime) {
+  claim every key: K {
+    if (old self).is_parked_on(key, kind) { @due(key) == now } else { @waits_as_in(old self, key) }
+  }
+
+  claim identical(@runs.holds, old @runs.holds) and @runs.next_id == old @runs.next_id
+  claim every key, _ in @runs.holds {
+    every other: Kind {
+      @heard_during_run(key, other) == (other == kind or (old self).heard_during_run(key, other))
+    }
+  }
+
   @runs.hear(kind)
-  for key in @parking.waiting_for(kind) {
+  woken = @parking.waiting_for(kind)
+  for at, key in woken {
+    invariant every other: K {
+      if woken[..at].has(other) {
+        @line.places.get(other) is some(place)
+          and place.due == now
+          and not @parking.spots.has(other)
+      } else {
+        identical(@line.places.get(other), (old @line.places).get(other))
+          and identical(@parking.spots.get(other), (old @parking.spots).get(other))
+      }
+    }
+
     @parking.remove(key)
     @line.put(key, now, :event(kind))
   }
@@ -65,6 +109,30 @@ pub fn Queue.report(edit self, kind: Kind, now: MonotonicTime) {
 
 // Starts a run of the key that has been ready the longest, or returns none if no key is ready.
 pub fn Queue.next(edit self, now: MonotonicTime) -> Run<K, Kind>? {
+  claim if result is some(run) {
+    (old self).is_ready(run.key, now) and not (old self).is_running(run.key)
+  } else {
+    every key: K { not (old self).is_ready(key, now) and @keeps(old self, key) }
+  }
+
+  // The new run starts afresh, so earlier marks and events can't cause another.
+  claim if result is some(run) {
+    @is_current(run)
+      and run.id == old @runs.next_id
+      and not @was_marked_during_run(run.key)
+      and every kind: Kind { not @heard_during_run(run.key, kind) }
+  }
+
+  claim if result is some(run) {
+    every other: K {
+      if other != run.key {
+        @keeps(old self, other) and (@due(other) is none or (old self).is_ahead(run.key, other))
+      }
+    }
+  }
+
+  claim @runs.next_id >= old @runs.next_id
+
   (key, reason) = try @line.pop_due(now)
   id = @runs.begin(key, now)
   Run { key, reason, id }
@@ -74,6 +142,23 @@ pub fn Queue.next(edit self, now: MonotonicTime) -> Run<K, Kind>? {
 // whatever the outcome, since the worker may have decided that before the key changed.
 pub fn Queue.finish(edit self, run: Run<K, Kind>, take outcome: Outcome<Kind>, now: MonotonicTime)
     fails NotRunning {
+  claim fails == not (old self).is_current(run)
+  claim if fails { identical(self, old self) } else { @has_ended(run) and not @is_running(run.key) }
+  claim if succeeds {
+    match old outcome {
+      _ if (old self).was_marked_during_run(run.key) => @due(run.key) == now
+      :done => @is_idle(run.key)
+      :later(delay) => @due(run.key) == now + max(delay, 0s)
+      :park(kinds) if kinds.any(kind => (old self).heard_during_run(run.key, kind)) =>
+        @due(run.key) == now
+      :park(kinds) => @is_parked(run.key)
+        and every kind: Kind { @is_parked_on(run.key, kind) == kinds.has(kind) }
+    }
+  }
+
+  claim every other: K { other == run.key or @keeps(old self, other) }
+  claim @runs.next_id == old @runs.next_id
+
   hold = @runs.holds.get(run.key) else fail NotRunning {}
   if hold.id != run.id { fail NotRunning {} }
 
@@ -92,10 +177,29 @@ pub fn Queue.finish(edit self, run: Run<K, Kind>, take outcome: Outcome<Kind>, n
 
 // Returns the earliest time at which `next` has a key, which is past if one is ready. It's none if
 // no key is ready or delayed. Any call that changes the queue may change it.
-pub fn Queue.next_due(self) -> MonotonicTime? { @line.first_due() }
+pub fn Queue.next_due(self) -> MonotonicTime? {
+  claim every key: K {
+    if @due(key) is some(due) { result is some(time) and time <= due }
+  }
+
+  claim if result is some(time) {
+    any key, _ in @line.places { @due(key) == time }
+  }
+
+  @line.first_due()
+}
 
 // Says where a key is, and what it's waiting for.
 pub fn Queue.explain(self, key: K, now: MonotonicTime) -> Status<Kind> {
+  claim match result {
+    :idle => @is_idle(key)
+    :ready(_) => @is_ready(key, now)
+    :running(running) => @is_running(key) and running.is_marked == @was_marked_during_run(key)
+    :delayed(delayed) => @due(key) == now + delayed.left and not @is_ready(key, now)
+    :parked(parked) => @is_parked(key)
+      and every kind: Kind { parked.kinds.has(kind) == @is_parked_on(key, kind) }
+  }
+
   if @runs.holds.get(key) is some(hold) {
     events = @runs.events_heard(hold)
     :running(Running { elapsed: now - hold.since, is_marked: hold.is_marked, events })

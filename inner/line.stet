@@ -12,13 +12,34 @@ pub type Line<K: Key + Copy + Owned, Note: Copy + Owned> {
   order: sorted.SortedMap<(MonotonicTime, Int), K>,
   next_ticket: Int,
 }
+  claim @order.is_valid()
+  claim every _, place in @places { place.ticket < @next_ticket }
+  claim every key, place in @places { @order.get((place.due, place.ticket)) == key }
+  claim every entry in @order.entries() {
+    @places.get(entry.value) is some(place) and entry.key == (place.due, place.ticket)
+  }
+
+pub spec fn Place.is_ahead_of(self, other: Place<Note>) -> Bool {
+  @due < other.due or (@due == other.due and @ticket < other.ticket)
+}
 
 pub fn Line.new() -> Line<K, Note> {
+  claim result.places.is_empty()
+
   Line { places: Map(), order: sorted.SortedMap.new(), next_ticket: 0 }
 }
 
 // Puts a key behind all those that are due by the same time. If it had a place, it gives that up.
 pub fn Line.put(edit self, take key: K, due: MonotonicTime, take note: Note) {
+  claim @places.get(key) is some(place) and place.due == due and identical(place.note, note)
+  claim every other, place in @places {
+    if other != key and place.due <= due { place.is_ahead_of(@places[key]) }
+  }
+
+  claim every other: K {
+    other == key or identical(@places.get(other), (old @places).get(other))
+  }
+
   ticket = @next_ticket
   @next_ticket += 1
   if @places.put(key, Place { due, ticket, note }) is some(earlier) {
@@ -30,13 +51,33 @@ pub fn Line.put(edit self, take key: K, due: MonotonicTime, take note: Note) {
 
 // Removes the key at the front and returns it with its note, unless it isn't due yet.
 pub fn Line.pop_due(edit self, now: MonotonicTime) -> (K, Note)? {
+  claim if result is some((key, note)) {
+    (old @places).get(key) is some(place)
+      and place.due <= now
+      and identical(place.note, note)
+      and not @places.has(key)
+      and (every _, other in @places { place.is_ahead_of(other) })
+      and (every other: K {
+        other == key or identical(@places.get(other), (old @places).get(other))
+      })
+  } else {
+    identical(self, old self) and every _, place in @places { place.due > now }
+  }
+
   if (try @first_due()) > now { return none }
   first = try @order.pop_first()
   place = @places.swap_remove(first.value) else panic("a key in line has a place")
   (first.value, place.note)
 }
 
-pub fn Line.first_due(self) -> MonotonicTime? { (try @order.first()).key.0 }
+pub fn Line.first_due(self) -> MonotonicTime? {
+  claim every _, place in @places { result is some(time) and time <= place.due }
+  claim if result is some(time) {
+    any _, place in @places { place.due == time }
+  }
+
+  (try @order.first()).key.0
+}
 
 pub fn Line.is_due(self, key: K, now: MonotonicTime) -> Bool {
   @places.get(key) is some(place) and place.due <= now

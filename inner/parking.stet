@@ -9,22 +9,64 @@ pub type Parking<K: Key + Copy + Owned, Kind: Key + Copy + Owned> {
   by_kind: Map<Kind, Set<K>>,
   next_ticket: Int,
 }
+  claim every kind: Kind {
+    every key: K { is_listed(@by_kind, kind, key) == @is_waiting(key, kind) }
+  }
+
+spec fn is_listed<K: Key, Kind: Key>(by_kind: Map<Kind, Set<K>>, kind: Kind, key: K) -> Bool {
+  by_kind.get(kind) is some(keys) and keys.has(key)
+}
+
+pub spec fn Parking.is_waiting(self, key: K, kind: Kind) -> Bool {
+  @spots.get(key) is some(spot) and spot.kinds.has(kind)
+}
 
 pub fn Parking.new() -> Parking<K, Kind> {
+  claim result.spots.is_empty()
+
   Parking { spots: Map(), by_kind: Map(), next_ticket: 0 }
 }
 
-// Parks a key that isn't parked already.
 pub fn Parking.add(edit self, take key: K, take kinds: List<Kind>, now: MonotonicTime) {
-  for kind in kinds { @by_kind.get_or_insert(kind, Set()).add(key) }
+  proved require not @spots.has(key)
+
+  claim @spots.get(key) is some(spot) and spot.kinds == kinds and spot.since == now
+  claim every other: K {
+    other == key or identical(@spots.get(other), (old @spots).get(other))
+  }
+
+  for at, kind in kinds {
+    invariant every listed: Kind {
+      every other: K {
+        is_listed(@by_kind, listed, other)
+          == (is_listed(old @by_kind, listed, other) or (other == key and kinds[..at].has(listed)))
+      }
+    }
+
+    @by_kind.get_or_insert(kind, Set()).add(key)
+  }
+
   @spots.put(key, Spot { kinds, since: now, ticket: @next_ticket })
   @next_ticket += 1
 }
 
 // Does nothing if the key isn't parked.
 pub fn Parking.remove(edit self, key: K) {
+  claim not @spots.has(key)
+  claim every other: K {
+    other == key or identical(@spots.get(other), (old @spots).get(other))
+  }
+
   spot = @spots.swap_remove(key) else return
-  for kind in spot.kinds {
+  for at, kind in spot.kinds {
+    invariant every listed: Kind {
+      every other: K {
+        is_listed(@by_kind, listed, other)
+          == (is_listed(old @by_kind, listed, other)
+            and not (other == key and spot.kinds[..at].has(listed)))
+      }
+    }
+
     // A kind that's listed twice may be gone by its second turn.
     edit keys = @by_kind.get(kind) else continue
     keys.swap_remove(key)
@@ -34,6 +76,8 @@ pub fn Parking.remove(edit self, key: K) {
 
 // Returns the keys that are parked on a kind, in the order that they were parked.
 pub fn Parking.waiting_for(self, kind: Kind) -> List<K> {
+  claim every key: K { result.has(key) == @is_waiting(key, kind) }
+
   if @by_kind.get(kind) is some(keys) { @oldest_first(keys.keys()) } else { [] }
 }
 
@@ -41,6 +85,8 @@ pub fn Parking.waiting_for(self, kind: Kind) -> List<K> {
 pub fn Parking.keys(self) -> List<K> { @oldest_first(@spots.keys()) }
 
 fn Parking.oldest_first(self, take keys: List<K>) -> List<K> {
+  claim is_permutation(result, old keys)
+
   keys.sort_by_int(key => @spots[key].ticket)
   keys
 }

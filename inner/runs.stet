@@ -7,17 +7,32 @@ pub data Hold { id: Int, since: MonotonicTime, is_marked: Bool }
 
 pub type Runs<K: Key + Copy + Owned, Kind: Key + Copy + Owned> {
   pub readonly holds: Map<K, Hold>,
-  next_id: Int,
+  pub readonly next_id: Int,
   heard_below: Map<Kind, Int>,  // The runs with lower ids began before the kind's latest report.
   kept_by_sweep: Size,          // How many kinds the last sweep left.
 }
+  claim every _, hold in @holds { hold.id < @next_id }
+  claim every _, limit in @heard_below { limit <= @next_id }
+
+// Whether a key's run is the same one as before, with the same marks and events.
+pub spec fn Runs.keeps(self, before: Runs<K, Kind>, key: K) -> Bool {
+  @holds.get(key) == before.holds.get(key)
+    and every kind: Kind { @has_heard(key, kind) == before.has_heard(key, kind) }
+}
 
 pub fn Runs.new() -> Runs<K, Kind> {
+  claim result.holds.is_empty()
+
   Runs { holds: Map(), next_id: 0, heard_below: Map(), kept_by_sweep: 0 }
 }
 
 // Begins a run, and returns an id that no earlier run had.
 pub fn Runs.begin(edit self, take key: K, now: MonotonicTime) -> Int {
+  claim result == old @next_id and @next_id == result + 1
+  claim @holds.get(key) == Hold { id: result, since: now, is_marked: false }
+  claim every kind: Kind { not @has_heard(key, kind) }
+  claim every other: K { other == key or @keeps(old self, other) }
+
   id = @next_id
   @next_id += 1
   @holds.put(key, Hold { id, since: now, is_marked: false })
@@ -26,6 +41,16 @@ pub fn Runs.begin(edit self, take key: K, now: MonotonicTime) -> Int {
 
 // Notes a mark on the key's run, or returns false if the key isn't running.
 pub fn Runs.mark(edit self, key: K) -> Bool {
+  claim result == (old @holds).has(key) and @next_id == old @next_id
+  claim if result {
+    @holds.get(key) == Hold { ..(old @holds)[key], is_marked: true }
+  } else {
+    not @holds.has(key)
+  }
+
+  claim every kind: Kind { @has_heard(key, kind) == (old self).has_heard(key, kind) }
+  claim every other: K { other == key or @keeps(old self, other) }
+
   edit hold = @holds.get(key) else return false
   hold.is_marked = true
   true
@@ -33,6 +58,13 @@ pub fn Runs.mark(edit self, key: K) -> Bool {
 
 // Notes an event for every run that's in progress.
 pub fn Runs.hear(edit self, kind: Kind) {
+  claim identical(@holds, old @holds) and @next_id == old @next_id
+  claim every key, _ in @holds {
+    every other: Kind {
+      @has_heard(key, other) == (other == kind or (old self).has_heard(key, other))
+    }
+  }
+
   if @holds.is_empty() { return }
 
   // A sweep visits every run and every kind, so it waits until enough new kinds have paid for it.
@@ -58,6 +90,9 @@ pub fn Runs.events_heard(self, hold: Hold) -> Set<Kind> {
 pub fn Runs.keys(self) -> List<K> { @holds.keys().sorted_by(key => @holds[key].id) }
 
 pub fn Runs.end(edit self, key: K) {
+  claim not @holds.has(key) and @next_id == old @next_id
+  claim every other: K { other == key or @keeps(old self, other) }
+
   @holds.swap_remove(key)
   if @holds.is_empty() {
     @heard_below = Map()
@@ -68,8 +103,12 @@ pub fn Runs.end(edit self, key: K) {
 // Forgets the events that came before every run in progress. Kinds can hold data, so a queue that's
 // never idle would otherwise grow without end.
 fn Runs.sweep(edit self) {
+  claim identical(@holds, old @holds) and @next_id == old @next_id
+  claim every key: K { @keeps(old self, key) }
+
   var oldest = @next_id
   for _, hold in @holds { oldest = min(oldest, hold.id) }
+  prove every _, hold in @holds { oldest <= hold.id }
   @heard_below.retain((_, limit) => oldest < limit)
   @kept_by_sweep = @heard_below.size
 }

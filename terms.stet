@@ -1,0 +1,54 @@
+// The terms that the queue's claims are written in. None of this is compiled.
+part of workqueue
+
+pub spec fn Queue.is_running(self, key: K) -> Bool { @runs.holds.has(key) }
+
+// Whether this very run is in progress, and not just some run of its key.
+pub spec fn Queue.is_current(self, run: Run<K, Kind>) -> Bool {
+  @runs.holds.get(run.key) is some(hold) and hold.id == run.id
+}
+
+// Whether this run has ended. It can never be current again, since ids only grow.
+pub spec fn Queue.has_ended(self, run: Run<K, Kind>) -> Bool {
+  run.id < @runs.next_id and not @is_current(run)
+}
+
+pub spec fn Queue.was_marked_during_run(self, key: K) -> Bool {
+  @runs.holds.get(key) is some(hold) and hold.is_marked
+}
+
+pub spec fn Queue.heard_during_run(self, key: K, kind: Kind) -> Bool { @runs.has_heard(key, kind) }
+
+// When the key is ready from, if it's ready or delayed.
+pub spec fn Queue.due(self, key: K) -> MonotonicTime? {
+  if @line.places.get(key) is some(place) { place.due } else { none }
+}
+
+pub spec fn Queue.is_ready(self, key: K, now: MonotonicTime) -> Bool {
+  @due(key) is some(time) and time <= now
+}
+
+pub spec fn Queue.is_ahead(self, key: K, other: K) -> Bool {
+  @line.places.get(key) is some(place)
+    and @line.places.get(other) is some(other_place)
+    and place.is_ahead_of(other_place)
+}
+
+pub spec fn Queue.is_parked(self, key: K) -> Bool { @parking.spots.has(key) }
+
+pub spec fn Queue.is_parked_on(self, key: K, kind: Kind) -> Bool { @parking.is_waiting(key, kind) }
+
+pub spec fn Queue.is_idle(self, key: K) -> Bool {
+  not @is_running(key) and @due(key) is none and not @is_parked(key)
+}
+
+// Whether a key has the same place in line or the same parking as before, if it had either.
+pub spec fn Queue.waits_as_in(self, before: Queue<K, Kind>, key: K) -> Bool {
+  identical(@line.places.get(key), before.line.places.get(key))
+    and identical(@parking.spots.get(key), before.parking.spots.get(key))
+}
+
+// Whether nothing at all has changed for a key.
+pub spec fn Queue.keeps(self, before: Queue<K, Kind>, key: K) -> Bool {
+  @waits_as_in(before, key) and @runs.keeps(before.runs, key)
+}
