@@ -33,7 +33,7 @@ pub type Outcome<Kind: Copy + Owned> = done | later(Duration) | park(List<Kind>)
 pub type Run<K: Copy + Owned, Kind: Copy + Owned> {
   pub readonly key: K,
   pub readonly reason: Reason<Kind>,
-  id: Int,
+  pub readonly id: Int,  // No two of a queue's runs have the same id.
 }
 
 // The run had already been finished.

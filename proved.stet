@@ -1,0 +1,189 @@
+// The package's rules, proved over any history of calls. A law about several calls is a function
+// that makes them. This file is only here for its proofs, and the package's users can't import it.
+import ./workqueue { Outcome, Queue, Run }
+
+pub type Event = disk | node(Int)
+pub type Jobs = Queue<Text, Event>
+pub type Job = Run<Text, Event>
+
+// Anything that anyone may do to a queue, at any time, even one that's out of order.
+pub data Call { action: Action, now: MonotonicTime }
+pub type Action = mark(Text) | report(Event) | next | finish(Job, Outcome<Event>)
+
+// Makes a call, and returns the run that it started, if any.
+fn make(edit queue: Jobs, call: Call) -> Job? {
+  match call.action {
+    :mark(key) => queue.mark(key, call.now)
+    :report(event) => queue.report(event, call.now)
+    :next => return queue.next(call.now)
+    :finish(run, outcome) => queue.finish(run, outcome, call.now) catch _ {}
+  }
+
+  none
+}
+
+fn never_finishes(calls: [Call], run: Job) -> Bool {
+  not calls.any(
+    call => call.action is :finish(other, _) and other.key == run.key and other.id == run.id
+  )
+}
+
+fn never_marks(calls: [Call], key: Text) -> Bool {
+  not calls.any(call => call.action is :mark(other) and other == key)
+}
+
+// Makes the calls that come while a run is in progress, and returns how many of them were given its
+// key. Nobody else gets the key, and the run forgets no mark or event.
+pub fn while_running(edit queue: Jobs, run: Job, calls: [Call]) -> Int {
+  proved require queue.is_current(run) and never_finishes(calls, run)
+
+  claim result == 0 and queue.is_current(run)
+  claim if (old queue).was_marked_during_run(run.key) { queue.was_marked_during_run(run.key) }
+  claim if never_marks(calls, run.key) and queue.was_marked_during_run(run.key) {
+    (old queue).was_marked_during_run(run.key)
+  }
+
+  claim every event: Event {
+    if (old queue).heard_during_run(run.key, event) { queue.heard_during_run(run.key, event) }
+  }
+
+  var times_given = 0
+  for call in calls {
+    invariant times_given == 0 and queue.is_current(run)
+    invariant if (old queue).was_marked_during_run(run.key) { queue.was_marked_during_run(run.key) }
+    invariant if never_marks(calls, run.key) and queue.was_marked_during_run(run.key) {
+      (old queue).was_marked_during_run(run.key)
+    }
+
+    invariant every event: Event {
+      if (old queue).heard_during_run(run.key, event) { queue.heard_during_run(run.key, event) }
+    }
+
+    if make(edit queue, call) is some(other) and other.key == run.key { times_given += 1 }
+  }
+
+  times_given
+}
+
+// A mark during a run makes the key ready at its end, whatever happens in between, and whatever the
+// worker answers.
+pub fn mark_during_run(
+  edit queue: Jobs,
+  run: Job,
+  marked_at: MonotonicTime,
+  calls: [Call],
+  outcome: Outcome<Event>,
+  now: MonotonicTime,
+) {
+  proved require queue.is_current(run) and never_finishes(calls, run)
+
+  claim succeeds and queue.is_ready(run.key, now)
+
+  queue.mark(run.key, marked_at)
+  _ = while_running(edit queue, run, calls)
+  queue.finish(run, outcome, now)
+}
+
+// However often a key was marked before a run began, that run is its last if the worker is done.
+pub fn run_without_mark(edit queue: Jobs, calls: [Call], now: MonotonicTime) -> Job? {
+  claim succeeds and if result is some(run) { queue.is_idle(run.key) }
+
+  run = try queue.next(now)
+  if not (never_marks(calls, run.key) and never_finishes(calls, run)) { return none }
+  _ = while_running(edit queue, run, calls)
+  queue.finish(run, :done, now)
+  run
+}
+
+// An event during a run makes the key ready as soon as it's parked on that kind, whatever happens
+// in between.
+pub fn event_before_parking(
+  edit queue: Jobs,
+  run: Job,
+  event: Event,
+  reported_at: MonotonicTime,
+  calls: [Call],
+  kinds: List<Event>,
+  now: MonotonicTime,
+) {
+  proved require queue.is_current(run) and never_finishes(calls, run) and kinds.has(event)
+
+  claim succeeds and queue.is_ready(run.key, now)
+
+  queue.report(event, reported_at)
+  _ = while_running(edit queue, run, calls)
+  queue.finish(run, :park(kinds), now)
+}
+
+// A key that's parked on a kind is in line after a report of that kind, unless it has run already.
+pub fn event_after_parking(
+  edit queue: Jobs,
+  key: Text,
+  event: Event,
+  calls: [Call],
+  now: MonotonicTime,
+) -> Bool {
+  proved require queue.is_parked_on(key, event)
+  proved require every call in calls { call.now <= now }
+
+  claim result or queue.is_ready(key, now)
+
+  for call in calls {
+    invariant queue.is_parked_on(key, event) or queue.is_ready(key, now)
+
+    if make(edit queue, call) is some(run) and run.key == key { return true }
+  }
+
+  queue.report(event, now)
+  false
+}
+
+// A key that's ready stays ready until a worker is given it, which this returns true for.
+pub fn while_ready(edit queue: Jobs, key: Text, now: MonotonicTime, calls: [Call]) -> Bool {
+  proved require queue.is_ready(key, now)
+
+  claim result or queue.is_ready(key, now)
+
+  for call in calls {
+    invariant queue.is_ready(key, now)
+
+    if make(edit queue, call) is some(run) and run.key == key { return true }
+  }
+
+  false
+}
+
+// A key that's idle is never given to a worker until it's marked.
+pub fn while_idle(edit queue: Jobs, key: Text, calls: [Call]) -> Bool {
+  proved require queue.is_idle(key) and never_marks(calls, key)
+
+  claim not result
+
+  for call in calls {
+    invariant queue.is_idle(key)
+
+    if make(edit queue, call) is some(run) and run.key == key { return true }
+  }
+
+  false
+}
+
+// A worker can't end someone else's run by finishing its own a second time.
+pub fn finish_twice(
+  edit queue: Jobs,
+  run: Job,
+  outcome: Outcome<Event>,
+  calls: [Call],
+  now: MonotonicTime,
+) {
+  claim fails
+
+  queue.finish(run, outcome, now)
+  for call in calls {
+    invariant queue.has_ended(run)
+
+    _ = make(edit queue, call)
+  }
+
+  queue.finish(run, outcome, now)
+}
