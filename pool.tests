@@ -1,0 +1,110 @@
+import sim
+import ./workqueue { Reason }
+
+type Event = disk | network
+
+shared port Jobs = SharedQueue<Text, Event>
+shared port Runs = Diary { note, entries }
+
+// The runs that began, with their reasons, and the milliseconds since the test began.
+type Diary { began: MonotonicTime, runs: List<(Text, Reason<Event>, Int)> = [] }
+
+fn Diary.note(edit self, run: Run<Text, Event>) {
+  @runs.push((run.key, run.reason, (Clock.monotonic() - @began).ms()))
+}
+
+fn Diary.entries(self) -> List<(Text, Reason<Event>, Int)> { @runs }
+
+with Jobs = new<Text, Event>(), Runs = Diary { began: Clock.monotonic() }
+
+fn pause(time: Duration) { _ = tasks.sleep(time) }
+
+// Runs the script beside a pool, and closes the queue a minute later.
+fn with_pool(
+  workers: WorkerCount,
+  work: concurrent fn(Run<Text, Event>) -> Outcome<Event>,
+  script: fn(),
+) {
+  sim.set_max_delay(0ms)
+  _ = tasks.all(
+    () => {
+      script()
+      pause(1m)
+      Jobs.close()
+    },
+    () => serve(Jobs, workers, run => {
+      Runs.note(run)
+      work(run)
+    }),
+  )
+}
+
+fn take_a_second(_run: Run<Text, Event>) -> Outcome<Event> {
+  pause(1s)
+  :done
+}
+
+test "no more keys run at once than there are workers" {
+  with_pool(2, take_a_second, () => for key in ["a", "b", "c"] { Jobs.mark(key) })
+  expect Runs.entries() == [("a", :marked, 0), ("b", :marked, 0), ("c", :marked, 1000)]
+}
+
+test "a free worker leaves a marked key alone until its run has ended" {
+  with_pool(
+    2,
+    take_a_second,
+    () => for _ in 0..3 {
+      Jobs.mark("a")
+      pause(100ms)
+    },
+  )
+
+  expect Runs.entries() == [("a", :marked, 0), ("a", :marked_during_run, 1000)]
+}
+
+test "a pool that's asleep wakes for the end of a delay, an event and a shorter delay" {
+  with_pool(
+    2,
+    run => match (run.key[..], run.reason) {
+      ("slow", :marked) => :later(30s)
+      ("quick", :marked) => :later(1s)
+      ("blocked", :marked) => :park([:disk])
+      else => :done
+    },
+    () => {
+      Jobs.mark("slow")
+      Jobs.mark("blocked")
+      pause(2s)
+      Jobs.mark("quick")
+      pause(2s)
+      expect "{Jobs.explain("blocked")}" == "parked for 4s, until disk"
+      Jobs.report(:disk)
+    },
+  )
+
+  expect Runs.entries() == [
+    ("slow", :marked, 0),
+    ("blocked", :marked, 0),
+    ("quick", :marked, 2000),
+    ("quick", :delay_ended, 3000),
+    ("blocked", :event(:disk), 4000),
+    ("slow", :delay_ended, 30_000),
+  ]
+}
+
+test "closing lets the runs in progress end, and keeps the other keys" {
+  with_pool(1, take_a_second, () => {
+    for key in ["a", "b"] { Jobs.mark(key) }
+    pause(100ms)
+    Jobs.close()
+  })
+
+  expect Runs.entries() == [("a", :marked, 0)]
+  expect Jobs.explain_all().map(entry => entry.0) == ["b"]
+}
+
+test "a run that's cut short by a cancel is left for the next pool" {
+  Jobs.mark("a")
+  _ = tasks.within(100ms, () => serve(Jobs, 2, take_a_second))
+  expect Jobs.explain("a") is :ready(_)
+}
