@@ -17,12 +17,35 @@ pub port type SharedQueue<K: Key + Copy + Owned, Kind: Key + Copy + Owned> {
   queue: Queue<K, Kind>,
   changed: tasks.Notify,  // Each pool with a free worker waits on this.
   is_closed: Bool,
+  holders: Map<Int, Holder<K, Kind>>,             // By the run's id.
+  stopped: Deque<(MonotonicTime, Run<K, Kind>)>,  // Runs that lost their holder, and when they end.
+  retry_after_panic: Duration,
+  ends_seen: Int,  // What `tasks.end_wake_count` was when the holders were last checked.
+}
+
+// The unit of work that has a run. If its whole pool is stopped, as by a panic in the request
+// that called `serve`, it can't finish the run, so the queue does.
+type Holder<K: Copy + Owned, Kind: Copy + Owned> {
+  run: Run<K, Kind>,
+  unit: tasks.UnitId,
+  end_wake: tasks.EndWake,
 }
 
 pub type WorkerCount = Int where it >= 1
 
-pub fn new<K: Key + Copy + Owned, Kind: Key + Copy + Owned>() -> SharedQueue<K, Kind> uses tasks {
-  SharedQueue { queue: Queue.new(), changed: tasks.Notify.new(), is_closed: false }
+// A run that a panic or a limit stops is taken to have answered `:later(retry_after_panic)`.
+pub fn new<K: Key + Copy + Owned, Kind: Key + Copy + Owned>(
+  retry_after_panic: Duration = 10s,
+) -> SharedQueue<K, Kind> uses tasks {
+  SharedQueue {
+    queue: Queue.new(),
+    changed: tasks.Notify.new(),
+    is_closed: false,
+    holders: Map(),
+    stopped: Deque(),
+    retry_after_panic,
+    ends_seen: tasks.end_wake_count(),
+  }
 }
 
 pub fn SharedQueue.mark(edit self, take key: K) uses Clock, tasks {
@@ -35,11 +58,13 @@ pub fn SharedQueue.report(edit self, kind: Kind) uses Clock, tasks {
   @changed.wake_all()
 }
 
-pub fn SharedQueue.explain(self, key: K) -> Status<Kind> uses Clock {
+pub fn SharedQueue.explain(edit self, key: K) -> Status<Kind> uses Clock, tasks {
+  @finish_stopped_runs()
   @queue.explain(key, Clock.monotonic())
 }
 
-pub fn SharedQueue.explain_all(self) -> List<(K, Status<Kind>)> uses Clock {
+pub fn SharedQueue.explain_all(edit self) -> List<(K, Status<Kind>)> uses Clock, tasks {
+  @finish_stopped_runs()
   @queue.explain_all(Clock.monotonic())
 }
 
@@ -54,7 +79,7 @@ pub fn SharedQueue.close(edit self) uses tasks {
 // queue is closed or the task is canceled. Several pools can serve one queue.
 //
 // If the task is canceled during a run, `work` may have done only part of its job. So its answer is
-// set aside, and the key is ready again.
+// set aside, and the key is ready again. A panic is logged, and ends only that run.
 pub fn serve<K: Key + Copy + Owned, Kind: Key + Copy + Owned>(
   queue: port SharedQueue<K, Kind>,
   workers: WorkerCount,
@@ -64,10 +89,15 @@ pub fn serve<K: Key + Copy + Owned, Kind: Key + Copy + Owned>(
     max_tasks: workers,
     () => wait_for_run(queue),
     run => {
-      outcome = work(run)
+      // The pool's own task would count as ended before a panic's cleanups had run, and the key
+      // could go to another worker meanwhile. An isolated call waits for them.
+      outcome = tasks.isolated(() => work(run)) catch _ { :later(queue.retry_delay()) }
       queue.finish(run, if tasks.is_canceled() { :later(0s) } else { outcome })
     },
   )
+
+  // This pool may have been the one that was woken for a stopped run, just as it was ending.
+  queue.finish_stopped_runs()
 }
 
 fn wait_for_run<K: Key + Copy + Owned, Kind: Key + Copy + Owned>(
@@ -100,15 +130,50 @@ internal type Offer<K: Copy + Owned, Kind: Copy + Owned> =
 
 internal fn SharedQueue.changed_key(self) -> tasks.Notify { @changed }
 
-internal fn SharedQueue.start(edit self) -> Offer<K, Kind> uses Clock {
+internal fn SharedQueue.retry_delay(self) -> Duration { @retry_after_panic }
+
+internal fn SharedQueue.start(edit self) -> Offer<K, Kind> uses Clock, tasks {
+  @finish_stopped_runs()
   if @is_closed { return :closed }
   now = Clock.monotonic()
-  if @queue.next(now) is some(run) { return :run(run) }
-  :wait(@queue.next_due().map(due => due - now) else forever)
+  if @queue.next(now) is some(run) {
+    end_wake = @changed.wake_one_at_end()
+    @holders.put(run.id, Holder { run, unit: tasks.current_unit(), end_wake })
+    return :run(run)
+  }
+
+  key_due = @queue.next_due() else (now + forever)
+  :wait((if @stopped.first() is some((due, _)) { min(due, key_due) } else { key_due }) - now)
 }
 
 internal fn SharedQueue.finish(edit self, run: Run<K, Kind>, take outcome: Outcome<Kind>)
     uses Clock, tasks {
+  holder = @holders.swap_remove(run.id) else panic("a run in progress has a holder")
+  holder.end_wake.cancel()
+  @end_run(run, outcome)
+}
+
+// Takes back the keys of pools that were stopped. Nothing says when such a pool's cleanups have
+// ended, so its runs keep their keys for the retry delay first, even against a mark.
+internal fn SharedQueue.finish_stopped_runs(edit self) uses Clock, tasks {
+  ends = tasks.end_wake_count()
+  if ends != @ends_seen {
+    @ends_seen = ends
+    for holder in @holders.values() {
+      if not holder.unit.has_ended() { continue }
+      @holders.swap_remove(holder.run.id)
+      @stopped.push_back((Clock.monotonic() + @retry_after_panic, holder.run))
+      @changed.wake_all()
+    }
+  }
+
+  while @stopped.first() is some((due, run)) and due <= Clock.monotonic() {
+    @end_run(run, :later(0s))
+    @stopped.pop_front()
+  }
+}
+
+fn SharedQueue.end_run(edit self, run: Run<K, Kind>, take outcome: Outcome<Kind>) {
   @queue.finish(run, outcome, Clock.monotonic()) catch _ { panic("a pool finishes each run once") }
   @changed.wake_all()
 }

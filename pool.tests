@@ -108,3 +108,72 @@ test "a run that's cut short by a cancel is left for the next pool" {
   _ = tasks.within(100ms, () => serve(Jobs, 2, take_a_second))
   expect Jobs.explain("a") is :ready(_)
 }
+
+test "a run that panics is tried again later, and the other keys go on" {
+  sim.allow_panics(1)
+  with_pool(
+    each(1, 2),
+    run => if run.key == "bad" and run.reason is :marked { panic("a bug") } else { :done },
+    () => {
+      Jobs.mark("bad")
+      pause(1s)
+      Jobs.mark("good")
+      expect "{Jobs.explain("bad")}" == "delayed for another 9s"
+    },
+  )
+
+  expect Runs.entries()
+    == [("bad", :marked, 0), ("good", :marked, 1000), ("bad", :delay_ended, 10_000)]
+}
+
+unique type SlowToRelease {} cleanup pause(2s)
+
+test "a key whose run panics isn't run again until that run's cleanups have ended" {
+  sim.allow_panics(1)
+  with_pool(
+    2,
+    run => {
+      if run.reason is not :marked { return :done }
+      _resource = SlowToRelease {}
+      Jobs.mark(run.key)
+      panic("a bug")
+    },
+    () => {
+      Jobs.mark("a")
+      pause(1s)
+      expect Jobs.explain("a") is :running(_)
+    },
+  )
+
+  expect Runs.entries() == [("a", :marked, 0), ("a", :marked_during_run, 2000)]
+}
+
+test "if a whole pool is stopped, another takes over its keys once the retry delay has passed" {
+  sim.set_max_delay(0ms)
+  sim.allow_panics(1)
+  is_marked_again = each(false, true)
+  Jobs.mark("a")
+  _ = tasks.all(serve_until_stopped, () => {
+    pause(100ms)
+    with_pool(1, _ => :done, () => if is_marked_again { Jobs.mark("a") })
+  })
+
+  expect Runs.entries()
+    == [("a", if is_marked_again { :marked_during_run } else { :delay_ended }, 10_500)]
+}
+
+// Serves the queue until a panic beside the pool stops it, half a second into a run.
+fn serve_until_stopped() {
+  tasks.isolated(() => {
+    _ = tasks.all(
+      () => serve(Jobs, 1, run => {
+        _resource = SlowToRelease {}
+        take_a_second(run)
+      }),
+      () => {
+        pause(500ms)
+        panic("a bug beside the pool")
+      },
+    )
+  }) catch _ {}
+}
