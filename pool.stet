@@ -15,7 +15,7 @@ import ./workqueue { Outcome, Queue, Run, Status }
 // Its methods are a Queue's, and read the clock themselves.
 pub port type SharedQueue<K: Key + Copy + Owned, Kind: Key + Copy + Owned> {
   queue: Queue<K, Kind>,
-  changed: tasks.Notify,  // Each pool with a free worker waits on this.
+  changed: tasks.Notify,  // Pools with a free worker wait on this, as `wait_until_settled` does.
   is_closed: Bool,
   holders: Map<Int, Holder<K, Kind>>,             // By the run's id.
   stopped: Deque<(MonotonicTime, Run<K, Kind>)>,  // Runs that lost their holder, and when they end.
@@ -100,6 +100,22 @@ pub fn serve<K: Key + Copy + Owned, Kind: Key + Copy + Owned>(
   queue.finish_stopped_runs()
 }
 
+// Waits until no key is running, ready or delayed, so that only a mark or an event could cause
+// another run. Returns false if the time runs out, the task is canceled, or the queue is closed
+// with work that will never start.
+pub fn wait_until_settled<K: Key + Copy + Owned, Kind: Key + Copy + Owned>(
+  queue: port SharedQueue<K, Kind>,
+  timeout: Duration = forever,
+) -> Bool uses tasks {
+  var progress = Progress.busy
+  _ = queue.changed_key().wait_until(timeout, () => {
+    progress = queue.progress()
+    progress is not :busy
+  })
+
+  progress is :settled
+}
+
 fn wait_for_run<K: Key + Copy + Owned, Kind: Key + Copy + Owned>(
   queue: port SharedQueue<K, Kind>,
 ) -> tasks.Next<Run<K, Kind>> {
@@ -127,6 +143,15 @@ internal type Offer<K: Copy + Owned, Kind: Copy + Owned> =
   | run(Run<K, Kind>)
   | wait(Duration)
   | closed
+
+internal type Progress = busy | settled | closed_with_work_left
+
+internal fn SharedQueue.progress(edit self) -> Progress uses Clock, tasks {
+  @finish_stopped_runs()
+  if not @holders.is_empty() { return :busy }
+  if @stopped.is_empty() and @queue.next_due() is none { return :settled }
+  if @is_closed { :closed_with_work_left } else { :busy }
+}
 
 internal fn SharedQueue.changed_key(self) -> tasks.Notify { @changed }
 

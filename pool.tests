@@ -177,3 +177,34 @@ fn serve_until_stopped() {
     )
   }) catch _ {}
 }
+
+test "a queue settles once only parked keys are left" {
+  with_pool(
+    2,
+    run => {
+      pause(1s)
+      if run.reason is :marked { :later(5s) } else { :park([:disk]) }
+    },
+    () => {
+      expect wait_until_settled(Jobs)
+      began = Clock.monotonic()
+      Jobs.mark("a")
+      expect not wait_until_settled(Jobs, timeout: 3s)
+      expect wait_until_settled(Jobs)
+      expect Clock.monotonic() - began == 7s
+      expect Jobs.explain("a") is :parked(_)
+    },
+  )
+}
+
+test "a closed queue is only waited for until its last run ends" {
+  keys = each(["a"].list(), ["a", "b"].list())
+  with_pool(1, take_a_second, () => {
+    began = Clock.monotonic()
+    for key in keys { Jobs.mark(key) }
+    pause(100ms)
+    Jobs.close()
+    expect wait_until_settled(Jobs) == (keys.size == 1)
+    expect Clock.monotonic() - began == 1s
+  })
+}
