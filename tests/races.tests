@@ -1,0 +1,107 @@
+// Several pools and several callers act on one queue at once. The tests know nothing of how the
+// queue works, and only look at what its user cares about: that the world ends up as it should be.
+import cores
+import sim
+import tasks
+import ../pool
+import ../workqueue { Outcome, Run }
+
+type Name = a | b | c
+type Gate = left | right
+
+locked port Jobs = pool.SharedQueue<Name, Gate>
+locked port World = Things { change, open, enter, leave, apply, is_up_to_date, overlaps }
+
+// Each name has a version that's wanted and one that's applied. It's blocked until its gate opens.
+type Things {
+  wanted: Map<Name, Int> = Map(),
+  applied: Map<Name, Int> = Map(),
+  open_gates: Set<Gate> = Set(),
+  in_hand: Set<Name> = Set(),
+  overlap_count: Int = 0,
+}
+
+fn gate_of(name: Name) -> Gate {
+  if name is :a { :left } else { :right }
+}
+
+fn Things.change(edit self, name: Name) { @wanted.increment(name) }
+
+fn Things.open(edit self, gate: Gate) { @open_gates.add(gate) }
+
+// Returns the version to apply, or none if the name is blocked.
+fn Things.enter(edit self, name: Name) -> Int? {
+  if not @in_hand.add(name) { @overlap_count += 1 }
+  if @open_gates.has(gate_of(name)) { @wanted[name] } else { none }
+}
+
+fn Things.leave(edit self, name: Name) { @in_hand.swap_remove(name) }
+
+fn Things.apply(edit self, name: Name, version: Int) { @applied[name] = version }
+
+fn Things.is_up_to_date(self) -> Bool { @applied == @wanted }
+
+fn Things.overlaps(self) -> Int { @overlap_count }
+
+with Jobs = pool.new<Name, Gate>(), World = Things {}
+
+fn dawdle() { _ = tasks.sleep(Sim.below(3) * 1ms) }
+
+// It looks at the world and then waits, so its answer is often out of date.
+fn reconcile(run: Run<Name, Gate>) -> Outcome<Gate> {
+  version = World.enter(run.key)
+  dawdle()
+  outcome: Outcome<Gate> = match version {
+    none => :park([gate_of(run.key)])
+    some(_) if run.reason is :marked and Sim.below(3) == 0 => :later(2ms)
+    some(seen) => {
+      World.apply(run.key, seen)
+      :done
+    }
+  }
+
+  World.leave(run.key)
+  outcome
+}
+
+fn change_things() {
+  for _ in 0..3 {
+    dawdle()
+    name = Name.all[Sim.below(3)]
+    World.change(name)
+    Jobs.mark(name)
+  }
+}
+
+// Each gate is reported only once, so a missed event would leave its keys parked for good.
+fn open_gate(gate: Gate) {
+  for _ in 0..Sim.below(4) { dawdle() }
+  World.open(gate)
+  Jobs.report(gate)
+}
+
+fn act_and_close() {
+  tasks.each_index(4, n => if n < 2 { change_things() } else { open_gate(Gate.all[n - 2]) })
+  expect pool.wait_until_settled(Jobs, timeout: 1h)
+  Jobs.close()
+}
+
+fn play_role(role: Int) {
+  if role == 0 { act_and_close() } else { pool.serve(Jobs, 2, reconcile) }
+}
+
+fn expect_converged() {
+  expect World.overlaps() == 0
+  expect World.is_up_to_date()
+  expect Jobs.explain_all().is_empty()
+}
+
+test "every change is applied, in any order of tasks" {
+  simulate(only: [], () => tasks.each_index(3, play_role))
+  expect_converged()
+}
+
+test "every change is applied, in any order of cores" {
+  simulate(only: [], () => cores.each(3, play_role))
+  expect_converged()
+}
