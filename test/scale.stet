@@ -1,0 +1,102 @@
+// Runs a million keys through each of the queue's calls, and prints how long each stage took. A
+// call that scanned the queue would keep this from finishing.
+import cores
+import tasks
+import ../pool
+import ../workqueue { Outcome, Queue, Run }
+
+const key_count = 1_000_000
+
+type Event = everyone | only(Int)
+
+fn check(holds: Bool) {
+  if not holds { panic("the queue gave a wrong answer") }
+}
+
+fn timed(stage: Str, work: fn()) {
+  began = Clock.monotonic()
+  work()
+  Console.print("{stage}: {(Clock.monotonic() - began).ms()} ms")
+}
+
+// Runs the keys that are ready, and returns how many runs that took.
+fn drain(
+  edit queue: Queue<Int, Event>,
+  now: MonotonicTime,
+  work: fn(Int) -> Outcome<Event>,
+) -> Int {
+  var count = 0
+  while queue.next(now) is some(run) {
+    queue.finish(run, work(run.key), now) catch _ { panic("the run is in progress") }
+    count += 1
+  }
+
+  count
+}
+
+fn plain_queue() {
+  now = Clock.monotonic()
+  later = now + 1h
+  var queue = Queue<Int, Event>.new()
+  timed("mark twice", () => for n in 0..2 * key_count { queue.mark(n % key_count, now) })
+  timed("run and delay", () => {
+    check(drain(edit queue, now, key => :later((1 + key * 7919 % key_count) * 1ms)) == key_count)
+  })
+
+  timed(
+    "explain each",
+    () => for key in 0..key_count by 100 { check(queue.explain(key, later) is :ready(_)) },
+  )
+  timed("run and park", () => {
+    check(drain(edit queue, later, key => :park([:everyone, :only(key)])) == key_count)
+  })
+
+  timed("explain all", () => check(queue.explain_all(later).size == key_count))
+  timed(
+    "wake half, one by one",
+    () => for key in 0..key_count by 2 { queue.report(:only(key), later) },
+  )
+  timed("wake the rest at once", () => queue.report(:everyone, later))
+
+  var runs = List<Run<Int, Event>>()
+  timed("start all", () => while queue.next(later) is some(run) { runs.push(run) })
+  timed("report during all runs", () => for key in 0..key_count { queue.report(:only(key), later) })
+  timed(
+    "park too late",
+    () => for run in runs {
+      queue.finish(run, :park([:only(run.key)]), later) catch _ { panic("the run is in progress") }
+    },
+  )
+
+  timed("run and finish", () => check(drain(edit queue, later, _ => :done) == key_count))
+  check(queue.explain_all(later).is_empty())
+}
+
+locked port Jobs = pool.SharedQueue<Int, Event>
+
+// Each key's first run reports its event and then parks on it, so it has to get a second.
+fn park_too_late(run: Run<Int, Event>) -> Outcome<Event> {
+  if run.reason is not :marked { return :done }
+  Jobs.report(:only(run.key))
+  _ = tasks.yield_now()
+  :park([:only(run.key)])
+}
+
+fn shared_queue(core_count: Int, workers: pool.WorkerCount) {
+  with Jobs = pool.new<Int, Event>() {
+    cores.each(core_count + 1, core => {
+      if core > 0 { return pool.serve(Jobs, workers, park_too_late) }
+      for key in 0..key_count / 10 { Jobs.mark(key) }
+      check(pool.wait_until_settled(Jobs))
+      check(Jobs.explain_all().is_empty())
+      Jobs.close()
+    })
+  }
+}
+
+fn main() {
+  plain_queue()
+  timed("200,000 runs by 8 workers", () => shared_queue(1, 8))
+  timed("200,000 runs by 1,000 workers", () => shared_queue(1, 1000))
+  timed("200,000 runs on 3 cores", () => shared_queue(3, 8))
+}
