@@ -1,37 +1,38 @@
-// Brings up three services. Each needs some others to be up first, and is parked until they are.
+// Brings up three services. Each is parked until it has what it needs: another service, or a
+// certificate that the operator issues later.
 import tasks
 import ../workqueue { Outcome }
 import ../pool
 
 // A kind of event can hold data, so a key only hears of the services that it needs.
-type Event = came_up(Text)
+type Event = came_up(Text) | certificate_issued
 
 shared port Jobs = pool.SharedQueue<Text, Event>
-shared port Services = Cluster { missing_for, start }
+shared port Services = Cluster { missing_for, record }
 
-type Cluster { needs: Map<Text, List<Text>>, up: Set<Text> = Set() }
+type Cluster { needs: Map<Text, List<Event>>, happened: Set<Event> = Set() }
 
-fn Cluster.missing_for(self, name: Str) -> List<Text> {
-  @needs[name].filter(other => not @up.has(other))
+fn Cluster.missing_for(self, name: Str) -> List<Event> {
+  @needs[name].filter(event => not @happened.has(event))
 }
 
-fn Cluster.start(edit self, name: Str) { @up.add(name) }
+fn Cluster.record(edit self, event: Event) { @happened.add(event) }
 
 fn reconcile(name: Str) -> Outcome<Event> {
   missing = Services.missing_for(name)
 
   // This stands for a slow call. What's missing may come up meanwhile, and the queue remembers it.
   _ = tasks.sleep(if name == "database" { 20ms } else { 100ms })
-  if not missing.is_empty() { return :park(missing.map(other => :came_up(other))) }
-  start(name)
+  if not missing.is_empty() { return :park(missing) }
+  Console.print("{name} is up")
+  announce(:came_up(name))
   :done
 }
 
 // Change the world first and report it second, so that a worker who misses one gets the other.
-fn start(name: Str) {
-  Services.start(name)
-  Console.print("{name} is up")
-  Jobs.report(:came_up(name))
+fn announce(event: Event) {
+  Services.record(event)
+  Jobs.report(event)
 }
 
 fn settle_and_explain() {
@@ -44,16 +45,16 @@ fn settle_and_explain() {
 fn operate() {
   for name in ["api", "database", "web", "api"] { Jobs.mark(name) }
   settle_and_explain()
-  start("certificate")
+  announce(:certificate_issued)
   settle_and_explain()
   Jobs.close()
 }
 
 fn main() {
-  needs = Map<Text, List<Text>>.of_pairs([
+  needs = Map<Text, List<Event>>.of_pairs([
     ("database", []),
-    ("api", ["database"]),
-    ("web", ["certificate"]),
+    ("api", [:came_up("database")]),
+    ("web", [:certificate_issued]),
   ])
   with Jobs = pool.new<Text, Event>(), Services = Cluster { needs } {
     _ = tasks.all(operate, () => pool.serve(Jobs, workers: 2, run => {

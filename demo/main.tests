@@ -13,9 +13,8 @@ test "the api catches an event that came during its run, and the web waits for i
     looking at api, because came_up("database") was reported during its last run
     api is up
     -- settled, with 1 waiting
-    -- web is parked for 80ms, until came_up("certificate")
-    certificate is up
-    looking at web, because came_up("certificate") was reported
+    -- web is parked for 80ms, until certificate_issued
+    looking at web, because certificate_issued was reported
     web is up
     -- settled, with 0 waiting
 
