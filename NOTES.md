@@ -20,3 +20,19 @@
 6. A key isn't run before its delay is over, or while it's parked, unless it's marked or an event
    that it asked for is reported.
 7. Every key is in exactly one place, and the queue's explanation names that place.
+
+## Other rules
+- A key that was marked during its run joins the back of the line when that run ends. A delayed key
+  counts as ready from the moment that its delay ends.
+- A delay of zero or less puts the key at the back of the line.
+- Events don't affect a key that's ready, delayed or idle, and one that came before a run began
+  doesn't count for that run.
+- A key that's parked on no kinds waits for a mark.
+- If a mark and an event both came during a run, the next run's reason is the mark. Of several
+  events, it's the first in the worker's list.
+- In a pool, a run that follows a panic or a cancel has the reason `delay_ended`, unless the key was
+  marked. A mark cuts the wait after a panic short, like any other delay.
+- If a whole pool is stopped, as by a panic in the request that called `serve`, its keys are shown as
+  running for the retry delay, even if they're marked. That gives its cleanups time to end, which
+  the queue can't see. Then another pool may take them.
+- A closed queue still takes marks and reports, and can't be opened again.

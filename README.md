@@ -1,3 +1,110 @@
 # workqueue
-A deduplicating work queue that reruns keys changed during their own processing, and parks blocked
-keys until a relevant event occurs.
+A work queue for programs that keep things in a desired state. You mark a key when it needs
+attention, and workers take the keys in turn. A worker can finish a key, ask to see it later, or
+park it with the kinds of event that might unblock it. The queue merges repeated marks, reruns a key
+that was marked during its own run, remembers the events that came during a run, and can say where
+every key is waiting. It's all kept in memory, so mark every key when your program starts.
+
+Add it to a program with `stet add PATH/TO/THIS/FOLDER acme/workqueue`. To use the pool, also write
+`may use Clock, tasks` below its entry in package.stet.
+
+## With a pool of workers
+```stet
+import acme/workqueue { Outcome }
+import acme/workqueue/pool
+import tasks
+
+type Event = disk_freed | network_up
+
+shared port Jobs = pool.SharedQueue<Text, Event>  // Write `locked` to share it between cores.
+
+// A real one would compare the thing with what it should be, and mend it.
+fn reconcile(name: Str) -> Outcome<Event> {
+  Console.print("looking at {name}")
+  if name == "backup" { :park([:disk_freed]) } else { :done }
+}
+
+fn operate() {
+  for name in ["web", "backup", "web"] { Jobs.mark(name) }
+  _ = pool.wait_until_settled(Jobs)
+  Console.print("backup is {Jobs.explain("backup")}")  // parked for …, until disk_freed
+
+  Jobs.report(:disk_freed)
+  _ = pool.wait_until_settled(Jobs)
+  Jobs.close()
+}
+
+fn main() {
+  with Jobs = pool.new<Text, Event>() {
+    _ = tasks.all(operate, () => pool.serve(Jobs, workers: 4, run => reconcile(run.key)))
+  }
+}
+```
+demo/main.stet is a longer program, in which services wait for each other.
+
+| A worker's answer | The key runs again |
+|-|-|
+| `:done` | when it's marked |
+| `:later(30s)` | after that long, or when it's marked |
+| `:park([:disk_freed])` | when any of those kinds is reported, or when it's marked. If one was reported during this run, that's at once |
+
+- **Change the world first, and then mark or report.** A run that begins after your call is expected
+  to see the change for itself.
+- Keys and kinds can be any type that can be a Map's key. A kind can hold data, as in
+  `came_up("database")`, to wake only the keys that care.
+- Parking has no time limit. If events can get lost on their way to you, park on a `tick` kind as
+  well, and report that every few minutes.
+- `run.reason` says why a key is running. `explain(key)` returns `:idle`, `:ready`, `:running`,
+  `:delayed` or `:parked` with the details, and prints as words. `explain_all()` lists every key.
+- A run that panics is tried again after 10 s, or `pool.new(retry_after_panic: …)`. One that's
+  canceled goes back in line, whatever it answered.
+- `close()` lets the runs in progress end, and starts no more.
+
+## In a loop of your own
+`Queue` is a plain value that needs no permissions, since you tell it the time.
+```stet
+import acme/workqueue { Queue }
+
+fn main() {
+  now = Clock.monotonic()
+  var queue = Queue<Text, Text>.new()
+  queue.mark("backup", now)
+
+  run = queue.next(now) else return
+  queue.report("disk freed", now)  // This comes just before the key is parked.
+  queue.finish(run, :park(["disk freed"]), now)
+
+  // ready for 0s with 0 keys ahead, because disk freed was reported during its last run
+  Console.print("{queue.explain("backup", now)}")
+}
+```
+Give every run back to the queue that it came from, even if your work fails, since its key is held
+until then. When `next` returns none, sleep until `next_due()` or your next mark or report.
+
+With a million keys in the queue, marking, taking, finishing or waking one takes a microsecond or
+two. A pool adds about 5 µs to a run.
+
+## What's proved
+These hold for `Queue`, whatever calls are made in between and whatever times they give. proved.stet
+proves them for Text keys and a sample variant of kinds, from the claims on each call in
+workqueue.stet. Other types run the same code, but the proofs aren't repeated for them.
+- While a run is in progress, `next` never gives out its key. Finishing a run a second time fails,
+  and changes nothing.
+- A key that's marked during its run is ready when that run is finished, whatever the worker
+  answers. If the next run isn't marked and answers `:done`, the key isn't run until it's marked.
+- A key that's parked on a kind is ready at once if that kind was reported during its run, and
+  otherwise when it's next reported.
+- A ready key stays ready until it's given out, and marking it changes nothing. `next` gives out a
+  key whenever one is ready, and it's the one that has been ready the longest.
+- A delayed key isn't given out early unless it's marked. A parked key stays parked until it's
+  marked or one of its kinds is reported.
+- A key is in only one place, and `explain` names that place.
+
+## What's only tested
+- A run's reason, the other details of an explanation, `explain_all`, and the order of the keys that
+  one report wakes. These are compared with a plain model, as is all of the above.
+- That old events and kinds are forgotten, so that they don't fill memory.
+- All of `pool`: waiting, closing, canceling and recovering from panics. Several pools and callers
+  are run against each other in many orders, on tasks and on cores.
+
+That the queue's indexes agree with each other is also checked as it runs, where a bug would panic.
