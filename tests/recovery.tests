@@ -1,0 +1,177 @@
+// A whole pool is stopped in the middle of its runs, by a panic beside it. The queue has to take
+// their keys back, whoever else is using it at the time.
+import sim
+import tasks
+import ../pool
+import ../workqueue { Outcome, Run }
+
+type Event = disk | network
+type Job = Run<Text, Event>
+
+shared port Jobs = pool.SharedQueue<Text, Event>
+shared port Runs = Diary { note, entries, elapsed }
+
+// The keys that `reconcile` was given, and the milliseconds since the test began.
+type Diary { began: MonotonicTime, runs: List<(Text, Int)> = [] }
+
+fn Diary.elapsed(self) -> Duration { Clock.monotonic() - @began }
+
+fn Diary.note(edit self, key: Str) { @runs.push((key, @elapsed().ms())) }
+
+fn Diary.entries(self) -> List<(Text, Int)> { @runs }
+
+with Jobs = pool.new<Text, Event>(retry_after_panic: 3s), Runs = Diary { began: Clock.monotonic() }
+
+fn pause(time: Duration) { _ = tasks.sleep(time) }
+
+fn pause_until(time: Duration) { pause(time - Runs.elapsed()) }
+
+fn never_answer(_run: Job) -> Outcome<Event> {
+  pause(1h)
+  :done
+}
+
+// Starts a run of each key, and is stopped before any of them has answered.
+fn doomed_pool(keys: [Str], stopped_at: Duration, work: concurrent fn(Job) -> Outcome<Event>) {
+  sim.set_max_delay(0ms)
+  sim.allow_panics(2)
+  for key in keys { Jobs.mark(key) }
+  tasks.isolated(() => {
+    _ = tasks.all(
+      () => pool.serve(Jobs, keys.size, work),
+      () => {
+        pause_until(stopped_at)
+        panic("a bug beside the pool")
+      },
+    )
+  }) catch _ {}
+}
+
+// Runs the script from 100 ms on, beside a pool that holds "a" and is stopped at 1 s.
+fn beside_doomed_pool(script: concurrent fn()) {
+  _ = tasks.all(
+    () => doomed_pool(["a"], stopped_at: 1s, never_answer),
+    () => {
+      pause(100ms)
+      script()
+    },
+  )
+}
+
+fn reconcile(run: Job) -> Outcome<Event> {
+  Runs.note(run.key)
+  if run.key == "slow" { pause(20s) }
+  if run.key == "delayed" and run.reason is :marked { :later(2s) } else { :done }
+}
+
+fn serve_for_a_minute() { _ = tasks.within(1m, () => pool.serve(Jobs, 2, reconcile)) }
+
+test "a live worker keeps its key when another pool is stopped" {
+  beside_doomed_pool(() => {
+    Jobs.mark("slow")
+    serve_for_a_minute()
+  })
+
+  expect Runs.entries() == [("slow", 100), ("a", 4000)]
+  expect Jobs.explain_all().is_empty()
+}
+
+test "a delay that ends sooner or later than a stopped run is kept to" {
+  marked_at = each(1500, 2500)
+  beside_doomed_pool(() => {
+    _ = tasks.all(serve_for_a_minute, () => {
+      pause_until(marked_at * 1ms)
+      Jobs.mark("delayed")
+    })
+  })
+
+  expect Runs.entries().sorted()
+    == [("a", 4000), ("delayed", marked_at), ("delayed", marked_at + 2000)]
+}
+
+test "the keys of pools that are stopped in turn each come back after the retry delay" {
+  beside_doomed_pool(() => {
+    _ = tasks.all(
+      () => doomed_pool(["b", "c"], stopped_at: 2s, never_answer),
+      () => {
+        pause(100ms)
+        serve_for_a_minute()
+      },
+    )
+  })
+
+  expect Runs.entries().sorted() == [("a", 4000), ("b", 5000), ("c", 5000)]
+}
+
+// A stop wakes just one of the waiters, so each of them gets a turn at having waited the longest.
+test "a queue isn't settled until a stopped run's key has run again" {
+  (serves_from, waits_from) = each((200ms, 300ms), (300ms, 200ms))
+  beside_doomed_pool(() => {
+    _ = tasks.all(
+      () => {
+        pause_until(serves_from)
+        serve_for_a_minute()
+      },
+      () => {
+        pause_until(waits_from)
+        expect pool.wait_until_settled(Jobs, timeout: 30s)
+        expect Runs.elapsed() == 4s
+      },
+    )
+  })
+
+  expect Runs.entries() == [("a", 4000)]
+}
+
+test "a closed queue isn't waited for once its last pool has been stopped" {
+  beside_doomed_pool(() => {
+    Jobs.close()
+    expect not pool.wait_until_settled(Jobs, timeout: 30s)
+    expect Runs.elapsed() == 1s
+  })
+}
+
+test "an explanation notices a stop, though no pool is left" {
+  lists_all = each(false, true)
+  doomed_pool(["a"], stopped_at: 1s, never_answer)
+  for (time, expected) in [
+    (1s, "running for 1s"),
+    (3999ms, "running for 3.999s"),
+    (4s, "ready for 0s with 0 keys ahead, because its delay ended"),
+  ] {
+    pause_until(time)
+    expect "{if lists_all { Jobs.explain_all()[0].1 } else { Jobs.explain("a") }}" == expected
+  }
+}
+
+test "a pool that ends passes on a stop that it was too busy to see" {
+  beside_doomed_pool(() => {
+    Jobs.mark("slow")
+    _ = tasks.within(1900ms, () => pool.serve(Jobs, 1, reconcile))
+  })
+
+  pause_until(5s)
+  expect Jobs.explain("a") is :ready(_)
+}
+
+// Each wake that's left behind takes memory until its worker ends, and then makes the queue look
+// through all of its holders.
+test "a run that's finished leaves no wake behind" {
+  wakes = tasks.end_wake_count()
+  for key in ["a", "b", "c"] { Jobs.mark(key) }
+  serve_for_a_minute()
+  expect Runs.entries().size == 3
+  expect tasks.end_wake_count() == wakes
+}
+
+test "a run that panics waits for the queue's own retry delay" {
+  sim.set_max_delay(0ms)
+  sim.allow_panics(1)
+  Jobs.mark("a")
+  _ = tasks.within(1m, () => pool.serve(Jobs, 1, run => {
+    if run.reason is :marked { panic("a bug") }
+    reconcile(run)
+  }))
+
+  expect Runs.entries() == [("a", 3000)]
+}
