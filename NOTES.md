@@ -33,6 +33,7 @@
 - In a pool, a run that follows a panic or a cancel has the reason `delay_ended`, unless the key was
   marked. A mark cuts the wait after a panic short, like any other delay.
 - If a whole pool is stopped, as by a panic in the request that called `serve`, its keys are shown as
-  running for the retry delay, even if they're marked. That gives its cleanups time to end, which
-  the queue can't see. Then another pool may take them.
+  running, even if they're marked, until the retry delay has passed and their runs' cleanups have
+  ended. Then another pool may take them. The delay counts from when the queue notices the stop,
+  which is at once if a free worker or `wait_until_settled` is waiting.
 - A closed queue still takes marks and reports, and can't be opened again.

@@ -58,6 +58,9 @@ demo/main.stet is a longer program, in which services wait for each other.
   `:delayed` or `:parked` with the details, and prints as words. `explain_all()` lists every key.
 - A run that panics is tried again after 10 s, or `pool.new(retry_after_panic: …)`. One that's
   canceled goes back in line, whatever it answered.
+- If a whole pool is stopped, as by a panic in the request that called `serve`, another pool gets
+  its keys after that same delay. No key runs again until its last run's cleanups have ended, so the
+  delay can be as short as you like.
 - `close()` lets the runs in progress end, and starts no more.
 
 ## In a loop of your own

@@ -9,6 +9,7 @@
 
 pub module
 
+import semaphore { Semaphore }
 import tasks
 import ./workqueue { Outcome, Queue, Run, Status }
 
@@ -17,18 +18,23 @@ pub port type SharedQueue<K: Key + Copy + Owned, Kind: Key + Copy + Owned> {
   queue: Queue<K, Kind>,
   changed: tasks.Notify,  // Pools with a free worker wait on this, as `wait_until_settled` does.
   is_closed: Bool,
-  holders: Map<Int, Holder<K, Kind>>,             // By the run's id.
-  stopped: Deque<(MonotonicTime, Run<K, Kind>)>,  // Runs that lost their holder, and when they end.
+  holders: Map<Int, Holder<K, Kind>>,  // By the run's id.
+  stopped: Deque<(MonotonicTime, Holder<K, Kind>)>,  // Each with the end of its retry delay.
+  cleaning_up: List<Holder<K, Kind>>,  // Stopped ones whose cleanups have outlasted that delay.
   retry_after_panic: Duration,
   ends_seen: Int,  // What `tasks.end_wake_count` was when the holders were last checked.
 }
 
 // The unit of work that has a run. If its whole pool is stopped, as by a panic in the request
 // that called `serve`, it can't finish the run, so the queue does.
+//
+// A stopped unit counts as ended before its cleanups have run, but it keeps a semaphore's permit
+// until they have. So the work is done under a permit, which nobody else ever asks for.
 type Holder<K: Copy + Owned, Kind: Copy + Owned> {
   run: Run<K, Kind>,
   unit: tasks.UnitId,
   end_wake: tasks.EndWake,
+  in_use: Semaphore,
 }
 
 pub type WorkerCount = Int where it >= 1
@@ -43,6 +49,7 @@ pub fn new<K: Key + Copy + Owned, Kind: Key + Copy + Owned>(
     is_closed: false,
     holders: Map(),
     stopped: Deque(),
+    cleaning_up: [],
     retry_after_panic,
     ends_seen: tasks.end_wake_count(),
   }
@@ -89,9 +96,13 @@ pub fn serve<K: Key + Copy + Owned, Kind: Key + Copy + Owned>(
     max_tasks: workers,
     () => wait_for_run(queue),
     run => {
-      // The pool's own task would count as ended before a panic's cleanups had run, and the key
-      // could go to another worker meanwhile. An isolated call waits for them.
-      outcome = tasks.isolated(() => work(run)) catch _ { :later(queue.retry_delay()) }
+      outcome = semaphore.with_permit_from(
+        request => queue.handle_permit(run.id, request),
+        () => tasks.isolated(() => work(run)) catch _ { :later(queue.retry_delay()) },
+      ) catch tasks.CancelReason(_) {
+        :later(0s)
+      }
+
       queue.finish(run, if tasks.is_canceled() { :later(0s) } else { outcome })
     },
   )
@@ -149,7 +160,10 @@ internal type Progress = busy | settled | closed_with_work_left
 internal fn SharedQueue.progress(edit self) -> Progress uses Clock, tasks {
   @finish_stopped_runs()
   if not @holders.is_empty() { return :busy }
-  if @stopped.is_empty() and @queue.next_due() is none { return :settled }
+  if @stopped.is_empty() and @cleaning_up.is_empty() and @queue.next_due() is none {
+    return :settled
+  }
+
   if @is_closed { :closed_with_work_left } else { :busy }
 }
 
@@ -163,12 +177,27 @@ internal fn SharedQueue.start(edit self) -> Offer<K, Kind> uses Clock, tasks {
   now = Clock.monotonic()
   if @queue.next(now) is some(run) {
     end_wake = @changed.wake_one_at_end()
-    @holders.put(run.id, Holder { run, unit: tasks.current_unit(), end_wake })
+    @holders.put(run.id, Holder {
+      run,
+      unit: tasks.current_unit(),
+      end_wake,
+      in_use: Semaphore.new(1),
+    })
+
     return :run(run)
   }
 
   key_due = @queue.next_due() else (now + forever)
   :wait((if @stopped.first() is some((due, _)) { min(due, key_due) } else { key_due }) - now)
+}
+
+internal fn SharedQueue.handle_permit(
+  edit self,
+  run_id: Int,
+  request: semaphore.Request,
+) -> semaphore.Response uses tasks {
+  edit holder = @holders.get(run_id) else panic("a run in progress has a holder")
+  holder.in_use.handle(request)
 }
 
 internal fn SharedQueue.finish(edit self, run: Run<K, Kind>, take outcome: Outcome<Kind>)
@@ -178,24 +207,31 @@ internal fn SharedQueue.finish(edit self, run: Run<K, Kind>, take outcome: Outco
   @end_run(run, outcome)
 }
 
-// Takes back the keys of pools that were stopped. Nothing says when such a pool's cleanups have
-// ended, so its runs keep their keys for the retry delay first, even against a mark.
+// Takes back the keys of pools that were stopped. Such a run keeps its key, even against a mark,
+// until the retry delay has passed and its cleanups have ended. Its `end_wake` comes once at the
+// stop, and again after those cleanups.
 internal fn SharedQueue.finish_stopped_runs(edit self) uses Clock, tasks {
   ends = tasks.end_wake_count()
   if ends != @ends_seen {
     @ends_seen = ends
-    for holder in @holders.values() {
-      if not holder.unit.has_ended() { continue }
-      @holders.swap_remove(holder.run.id)
-      @stopped.push_back((Clock.monotonic() + @retry_after_panic, holder.run))
+    for id in @holders.keys() {
+      if not @holders[id].unit.has_ended() { continue }
+      holder = @holders.swap_remove(id) else panic("the id was just listed")
+      @stopped.push_back((Clock.monotonic() + @retry_after_panic, holder))
       @changed.wake_all()
     }
+
+    for holder in take replace(edit @cleaning_up, []) { @finish_once_cleaned_up(holder) }
   }
 
-  while @stopped.first() is some((due, run)) and due <= Clock.monotonic() {
-    @end_run(run, :later(0s))
-    @stopped.pop_front()
+  while @stopped.first() is some((due, _)) and due <= Clock.monotonic() {
+    (_, holder) = @stopped.pop_front() else panic("it has a first item")
+    @finish_once_cleaned_up(holder)
   }
+}
+
+fn SharedQueue.finish_once_cleaned_up(edit self, take holder: Holder<K, Kind>) {
+  if holder.in_use.is_idle() { @end_run(holder.run, :later(0s)) } else { @cleaning_up.push(holder) }
 }
 
 fn SharedQueue.end_run(edit self, run: Run<K, Kind>, take outcome: Outcome<Kind>) {

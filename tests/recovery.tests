@@ -175,3 +175,69 @@ test "a run that panics waits for the queue's own retry delay" {
 
   expect Runs.entries() == [("a", 3000)]
 }
+
+unique type SlowToRelease { time: Duration } cleanup release(time)
+
+fn release(time: Duration) {
+  pause(time)
+  Runs.note("released")
+}
+
+fn hold_resource(release_time: Duration) {
+  _resource = SlowToRelease { time: release_time }
+  pause(1h)
+}
+
+type Owner = the_run | its_task | its_isolated_call
+
+fn hold_resource_in(owner: Owner, release_time: Duration) -> Outcome<Event> {
+  match owner {
+    :the_run => hold_resource(release_time)
+    :its_task => _ = tasks.all(() => pause(1h), () => hold_resource(release_time))
+    :its_isolated_call => tasks.isolated(() => hold_resource(release_time)) catch _ {}
+  }
+
+  :done
+}
+
+test "a stopped run keeps its key until its cleanups have ended, however short the retry delay" {
+  retry_ms = each(-100, 0, 100, 500, 700)
+  owner = each(Owner.all)
+  is_marked_again = each(false, true)
+  with Jobs = pool.new<Text, Event>(retry_after_panic: retry_ms * 1ms) {
+    _ = tasks.all(
+      () => doomed_pool(["a"], 1s, _ => hold_resource_in(owner, 500ms)),
+      () => {
+        pause(100ms)
+        _ = tasks.all(serve_for_a_minute, () => {
+          pause_until(1300ms)
+          if is_marked_again { Jobs.mark("a") }
+          expect Jobs.explain("a") is :running(_)
+        })
+      },
+    )
+  }
+
+  expect Runs.entries() == [("released", 1500), ("a", 1000 + max(500, retry_ms))]
+}
+
+test "a slow cleanup holds up only its own key, and the queue isn't settled until it has ended" {
+  _ = tasks.all(
+    () => doomed_pool(["a"], 1s, _ => hold_resource_in(:the_run, 4500ms)),
+    () => {
+      pause(100ms)
+      doomed_pool(["b"], 2s, never_answer)
+    },
+    () => {
+      pause(200ms)
+      serve_for_a_minute()
+    },
+    () => {
+      pause(150ms)
+      expect pool.wait_until_settled(Jobs, timeout: 30s)
+      expect Runs.elapsed() == 5500ms
+    },
+  )
+
+  expect Runs.entries() == [("b", 5000), ("released", 5500), ("a", 5500)]
+}
