@@ -92,6 +92,9 @@ pub fn serve<K: Key + Copy + Owned, Kind: Key + Copy + Owned>(
   workers: WorkerCount,
   work: concurrent fn(Run<K, Kind>) -> Outcome<Kind>,
 ) uses tasks {
+  // A stopped run wakes just one waiter. If that's one of this pool's, and the pool is stopped too
+  // before it has looked, the wake has to be passed on.
+  relay = queue.changed_key().wake_one_at_end()
   tasks.workers(
     max_tasks: workers,
     () => wait_for_run(queue),
@@ -109,6 +112,7 @@ pub fn serve<K: Key + Copy + Owned, Kind: Key + Copy + Owned>(
 
   // This pool may have been the one that was woken for a stopped run, just as it was ending.
   queue.finish_stopped_runs()
+  relay.cancel()
 }
 
 // Waits until no key is running, ready or delayed, so that only a mark or an event could cause
@@ -118,12 +122,14 @@ pub fn wait_until_settled<K: Key + Copy + Owned, Kind: Key + Copy + Owned>(
   queue: port SharedQueue<K, Kind>,
   timeout: Duration = forever,
 ) -> Bool uses tasks {
+  relay = queue.changed_key().wake_one_at_end()  // As in `serve`.
   var progress = Progress.busy
   _ = queue.changed_key().wait_until(timeout, () => {
     progress = queue.progress()
     progress is not :busy
   })
 
+  relay.cancel()
   progress is :settled
 }
 

@@ -43,15 +43,24 @@ fn Things.is_up_to_date(self) -> Bool { @applied == @wanted }
 
 fn Things.overlaps(self) -> Int { @overlap_count }
 
-with Jobs = pool.new<Name, Gate>(), World = Things {}
+with Jobs = pool.new<Name, Gate>(retry_after_panic: 0s), World = Things {}
 
 fn dawdle() { _ = tasks.sleep(Sim.below(3) * 1ms) }
+
+// A name is in hand until its run's cleanup has ended, which takes a while even after a stop.
+unique type InHand { name: Name } cleanup let_go(name)
+
+fn let_go(name: Name) {
+  dawdle()
+  World.leave(name)
+}
 
 // It looks at the world and then waits, so its answer is often out of date.
 fn reconcile(run: Run<Name, Gate>) -> Outcome<Gate> {
   version = World.enter(run.key)
+  _in_hand = InHand { name: run.key }
   dawdle()
-  outcome: Outcome<Gate> = match version {
+  match version {
     none => :park([gate_of(run.key)])
     some(_) if run.reason is :marked and Sim.below(3) == 0 => :later(2ms)
     some(seen) => {
@@ -59,9 +68,6 @@ fn reconcile(run: Run<Name, Gate>) -> Outcome<Gate> {
       :done
     }
   }
-
-  World.leave(run.key)
-  outcome
 }
 
 fn change_things() {
@@ -103,5 +109,45 @@ test "every change is applied, in any order of tasks" {
 
 test "every change is applied, in any order of cores" {
   simulate(only: [], () => cores.each(3, play_role))
+  expect_converged()
+}
+
+// Serves the queue or waits for it, until it's canceled, or stopped by a panic beside it.
+fn visit_briefly() {
+  if Sim.below(3) == 0 {
+    _ = tasks.within(Sim.below(6) * 1ms, serve_or_wait)
+    return
+  }
+
+  tasks.isolated(() => {
+    _ = tasks.all(serve_or_wait, () => {
+      for _ in 0..3 { dawdle() }
+      panic("a bug beside the pool")
+    })
+  }) catch _ {}
+}
+
+fn serve_or_wait() {
+  if Sim.below(4) == 0 { _ = pool.wait_until_settled(Jobs) } else { pool.serve(Jobs, 2, reconcile) }
+}
+
+// Only one pool lasts, so it has to hear of every key that the others leave behind.
+fn play_role_among_stops(role: Int) {
+  if role < 2 {
+    play_role(role)
+  } else {
+    for _ in 0..2 { visit_briefly() }
+  }
+}
+
+test "every change is applied though pools are stopped, in any order of tasks" {
+  sim.allow_panics(4)
+  simulate(only: [], () => tasks.each_index(4, play_role_among_stops))
+  expect_converged()
+}
+
+test "every change is applied though pools are stopped, in any order of cores" {
+  sim.allow_panics(4)
+  simulate(only: [], () => cores.each(4, play_role_among_stops))
   expect_converged()
 }

@@ -31,20 +31,21 @@ fn never_answer(_run: Job) -> Outcome<Event> {
   :done
 }
 
-// Starts a run of each key, and is stopped before any of them has answered.
-fn doomed_pool(keys: [Str], stopped_at: Duration, work: concurrent fn(Job) -> Outcome<Event>) {
+fn until_stopped(stopped_at: Duration, work: concurrent fn()) {
   sim.set_max_delay(0ms)
   sim.allow_panics(2)
-  for key in keys { Jobs.mark(key) }
   tasks.isolated(() => {
-    _ = tasks.all(
-      () => pool.serve(Jobs, keys.size, work),
-      () => {
-        pause_until(stopped_at)
-        panic("a bug beside the pool")
-      },
-    )
+    _ = tasks.all(work, () => {
+      pause_until(stopped_at)
+      panic("a bug beside the work")
+    })
   }) catch _ {}
+}
+
+// Starts a run of each key, and is stopped before any of them has answered.
+fn doomed_pool(keys: [Str], stopped_at: Duration, work: concurrent fn(Job) -> Outcome<Event>) {
+  for key in keys { Jobs.mark(key) }
+  until_stopped(stopped_at, () => pool.serve(Jobs, keys.size, work))
 }
 
 // Runs the script from 100 ms on, beside a pool that holds "a" and is stopped at 1 s.
@@ -123,6 +124,21 @@ test "a queue isn't settled until a stopped run's key has run again" {
   expect Runs.entries() == [("a", 4000)]
 }
 
+test "a stop isn't missed because the waiter that it woke was stopped too" {
+  sim.set_max_delay(0ms)
+  is_a_pool = each(false, true)
+  simulate(only: [], () => beside_doomed_pool(() => {
+    _ = tasks.all(
+      () => until_stopped(1s, () => {
+        if is_a_pool { serve_for_a_minute() } else { _ = pool.wait_until_settled(Jobs) }
+      }),
+      serve_for_a_minute,
+    )
+  }))
+
+  expect Runs.entries() == [("a", 4000)]
+}
+
 test "a closed queue isn't waited for once its last pool has been stopped" {
   beside_doomed_pool(() => {
     Jobs.close()
@@ -154,12 +170,13 @@ test "a pool that ends passes on a stop that it was too busy to see" {
   expect Jobs.explain("a") is :ready(_)
 }
 
-// Each wake that's left behind takes memory until its worker ends, and then makes the queue look
-// through all of its holders.
-test "a run that's finished leaves no wake behind" {
+// Each wake that's left behind takes memory until its unit of work ends, and then makes the queue
+// look through all of its holders.
+test "runs, pools and waits that end as usual leave no wake behind" {
   wakes = tasks.end_wake_count()
   for key in ["a", "b", "c"] { Jobs.mark(key) }
-  serve_for_a_minute()
+  tasks.isolated(serve_for_a_minute)
+  expect tasks.isolated(() => pool.wait_until_settled(Jobs))
   expect Runs.entries().size == 3
   expect tasks.end_wake_count() == wakes
 }
