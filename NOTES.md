@@ -8,6 +8,10 @@
   a second extra run.
 - **Is an event about one key, or about all of them?** All of them: a report wakes every key that's
   parked on that kind. A kind can hold data, as in `disk_freed(node)`, to narrow that.
+- **Should a `Queue` make up its own id?** Here it doesn't, since that takes a port such as Random,
+  which every user would have to grant. So `finish` can't refuse a run from another queue with the
+  same id, if its key, number and start time all match a run in progress. Rule 1 relies on callers
+  to avoid that, or to give their queues different ids. Pools finish their own runs, and are safe.
 
 ## Rules that must always hold
 1. A key is never held by two workers.

@@ -84,6 +84,11 @@ fn main() {
 Give every run back to the queue that it came from, even if your work fails, since its key is held
 until then. When `next` returns none, sleep until `next_due()` or your next mark or report.
 
+**If you have several queues of one type, give each its own id,** as in `.new(id: 2)`. Then `finish`
+refuses the others' runs. Queues that share an id, as copies do and as all do by default, can only
+tell their runs apart by key, number and start time. If all three match, a run that's given to the
+wrong queue ends that queue's own run, and its key can go to a second worker.
+
 With a million keys in the queue, marking, taking, finishing or waking one takes a microsecond or
 two. A pool adds about 5 µs to a run.
 

@@ -22,10 +22,13 @@ fn make(edit queue: Jobs, call: Call) -> Job? {
   none
 }
 
+// The calls may still finish any other run, even one from another queue with the same key and id.
 fn never_finishes(calls: [Call], run: Job) -> Bool {
-  not calls.any(
-    call => call.action is :finish(other, _) and other.key == run.key and other.id == run.id
-  )
+  not calls.any(call => call.action is :finish(other, _) and is_same_run(other, run))
+}
+
+fn is_same_run(a: Job, b: Job) -> Bool {
+  a.queue_id == b.queue_id and a.key == b.key and a.id == b.id and a.began == b.began
 }
 
 fn never_marks(calls: [Call], key: Text) -> Bool {
@@ -186,4 +189,27 @@ pub fn finish_twice(
   }
 
   queue.finish(run, outcome, now)
+}
+
+// A queue never accepts a run from one that has another id, whatever has been done to it.
+pub fn finish_elsewhere(
+  edit source: Jobs,
+  edit queue: Jobs,
+  calls: [Call],
+  outcome: Outcome<Event>,
+  now: MonotonicTime,
+) -> Bool {
+  proved require source.id != queue.id
+
+  claim not result
+
+  run = source.next(now) else return false
+  for call in calls {
+    invariant queue.id != run.queue_id
+
+    _ = make(edit queue, call)
+  }
+
+  queue.finish(run, outcome, now) catch _ { return false }
+  true
 }

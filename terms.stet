@@ -5,7 +5,10 @@ pub spec fn Queue.is_running(self, key: K) -> Bool { @runs.holds.has(key) }
 
 // Whether this very run is in progress, and not just some run of its key.
 pub spec fn Queue.is_current(self, run: Run<K, Kind>) -> Bool {
-  @runs.holds.get(run.key) is some(hold) and hold.id == run.id
+  run.queue_id == @id
+    and @runs.holds.get(run.key) is some(hold)
+    and hold.id == run.id
+    and hold.since == run.began
 }
 
 // Whether this run has ended. It can never be current again, since ids only grow.

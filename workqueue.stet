@@ -10,17 +10,19 @@ part status, terms
 
 import ./inner/line { Line, Place }
 import ./inner/parking { Parking }
-import ./inner/runs { Runs }
+import ./inner/runs { Hold, Runs }
 
 // K names a thing that needs attention, and Kind is a kind of event. A key is in at most one of
 // these parts, and the queue keeps nothing about a key that's in none.
 pub type Queue<K: Key + Copy + Owned, Kind: Key + Copy + Owned> {
+  pub readonly id: Int,
   line: Line<K, Reason<Kind>>,
   runs: Runs<K, Kind>,
   parking: Parking<K, Kind>,
 }
   claim every key, _ in @runs.holds { not @line.places.has(key) and not @parking.spots.has(key) }
   claim every key, _ in @parking.spots { not @line.places.has(key) }
+  claim every method { @id == old @id }
 
 // What a worker says at the end of a run.
 // - `done`: the key needs nothing more until it's marked.
@@ -34,19 +36,23 @@ pub type Run<K: Copy + Owned, Kind: Copy + Owned> {
   pub readonly key: K,
   pub readonly reason: Reason<Kind>,
   pub readonly id: Int,  // No two of a queue's runs have the same id.
+  pub readonly queue_id: Int,
+  pub readonly began: MonotonicTime,
 }
 
-// The run had already been finished.
+// The run had already been finished, or came from another queue.
 pub data NotRunning {}
 
 NotRunning is Shown {
   fn text(self) -> Text { "that run isn't in progress in this queue" }
 }
 
-pub fn Queue.new() -> Queue<K, Kind> {
-  claim every key: K { result.is_idle(key) }
+// If a program has several queues of one type, give each its own id, so that it refuses the others'
+// runs. A plain value has no other identity: two queues that were told the same things are equal.
+pub fn Queue.new(id: Int = 0) -> Queue<K, Kind> {
+  claim result.id == id and every key: K { result.is_idle(key) }
 
-  Queue { line: Line.new(), runs: Runs.new(), parking: Parking.new() }
+  Queue { id, line: Line.new(), runs: Runs.new(), parking: Parking.new() }
 }
 
 // Says that a key needs attention. A key that's already ready keeps its place, and one that's
@@ -54,7 +60,7 @@ pub fn Queue.new() -> Queue<K, Kind> {
 pub fn Queue.mark(edit self, take key: K, now: MonotonicTime) {
   claim if (old self).is_running(key) {
     @was_marked_during_run(key)
-      and @runs.holds[key].id == (old @runs.holds)[key].id
+      and @runs.holds[key] == Hold { ..(old @runs.holds)[key], is_marked: true }
       and every kind: Kind {
         @heard_during_run(key, kind) == (old self).heard_during_run(key, kind)
       }
@@ -119,6 +125,7 @@ pub fn Queue.next(edit self, now: MonotonicTime) -> Run<K, Kind>? {
   claim if result is some(run) {
     @is_current(run)
       and run.id == old @runs.next_id
+      and run.began == now
       and not @was_marked_during_run(run.key)
       and every kind: Kind { not @heard_during_run(run.key, kind) }
   }
@@ -135,7 +142,7 @@ pub fn Queue.next(edit self, now: MonotonicTime) -> Run<K, Kind>? {
 
   (key, reason) = try @line.pop_due(now)
   id = @runs.begin(key, now)
-  Run { key, reason, id }
+  Run { key, reason, id, queue_id: @id, began: now }
 }
 
 // Ends a run that this queue started. If the key was marked during it, the key is ready again,
@@ -160,7 +167,7 @@ pub fn Queue.finish(edit self, run: Run<K, Kind>, take outcome: Outcome<Kind>, n
   claim @runs.next_id == old @runs.next_id
 
   hold = @runs.holds.get(run.key) else fail NotRunning {}
-  if hold.id != run.id { fail NotRunning {} }
+  if run.queue_id != @id or run.id != hold.id or run.began != hold.since { fail NotRunning {} }
 
   match outcome {
     _ if hold.is_marked => @line.put(run.key, now, :marked_during_run)

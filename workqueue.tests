@@ -52,6 +52,22 @@ test "a run can't be finished twice, even once its key is running again" {
   expect queue.next(at(0)) is none
 }
 
+test "a run from another queue is refused, though its key and id match" {
+  (other_id, began) = each((1, at(0)), (0, at(0) + 1us))
+  var queue = Jobs.new(), other = Jobs.new(id: other_id)
+  own = start(edit queue, "web", at(0))
+  foreign = start(edit other, "web", began)
+  expect foreign.id == own.id
+  expect queue.finish(foreign, :done, at(1)) fails NotRunning {}
+  expect other.finish(own, :done, at(1)) fails NotRunning {}
+
+  queue.mark("web", at(1))
+  expect queue.next(at(1)) is none
+  queue.finish(own, :done, at(2))
+  other.finish(foreign, :done, at(2))
+  expect drain(edit queue, at(2)) == [("web", :marked_during_run)]
+}
+
 test "a delayed key is ready from the moment that its delay ends" {
   var queue = Jobs.new()
   queue.finish(start(edit queue, "a", at(0)), :later(5s), at(1))
