@@ -35,8 +35,12 @@ fn never_marks(calls: [Call], key: Text) -> Bool {
   not calls.any(call => call.action is :mark(other) and other == key)
 }
 
+fn never_reports(calls: [Call], event: Event) -> Bool {
+  not calls.any(call => call.action is :report(other) and other == event)
+}
+
 // Makes the calls that come while a run is in progress, and returns how many of them were given its
-// key. Nobody else gets the key, and the run forgets no mark or event.
+// key. Nobody else gets the key, and the run neither forgets nor invents a mark or an event.
 pub fn while_running(edit queue: Jobs, run: Job, calls: [Call]) -> Int {
   proved require queue.is_current(run) and never_finishes(calls, run)
 
@@ -50,6 +54,12 @@ pub fn while_running(edit queue: Jobs, run: Job, calls: [Call]) -> Int {
     if (old queue).heard_during_run(run.key, event) { queue.heard_during_run(run.key, event) }
   }
 
+  claim every event: Event {
+    if never_reports(calls, event) and queue.heard_during_run(run.key, event) {
+      (old queue).heard_during_run(run.key, event)
+    }
+  }
+
   var times_given = 0
   for call in calls {
     invariant times_given == 0 and queue.is_current(run)
@@ -60,6 +70,12 @@ pub fn while_running(edit queue: Jobs, run: Job, calls: [Call]) -> Int {
 
     invariant every event: Event {
       if (old queue).heard_during_run(run.key, event) { queue.heard_during_run(run.key, event) }
+    }
+
+    invariant every event: Event {
+      if never_reports(calls, event) and queue.heard_during_run(run.key, event) {
+        (old queue).heard_during_run(run.key, event)
+      }
     }
 
     if make(edit queue, call) is some(other) and other.key == run.key { times_given += 1 }
@@ -118,7 +134,14 @@ pub fn event_before_parking(
   queue.finish(run, :park(kinds), now)
 }
 
-// A key that's parked on a kind is in line after a report of that kind, unless it has run already.
+// Whether a key is ready by `now`, or else by the time that one of the calls gave.
+spec fn is_ready_by_latest(queue: Jobs, key: Text, calls: [Call], now: MonotonicTime) -> Bool {
+  queue.is_ready(key, now) or any call in calls { queue.is_ready(key, call.now) }
+}
+
+// A key that's parked on a kind is ready after a report of that kind, unless it has run already,
+// which this returns true for. If a call that gave a later time woke it first, it's ready from
+// then.
 pub fn event_after_parking(
   edit queue: Jobs,
   key: Text,
@@ -127,18 +150,73 @@ pub fn event_after_parking(
   now: MonotonicTime,
 ) -> Bool {
   proved require queue.is_parked_on(key, event)
-  proved require every call in calls { call.now <= now }
 
-  claim result or queue.is_ready(key, now)
+  claim result or is_ready_by_latest(queue, key, calls, now)
+  claim if calls.all(call => call.now <= now) { result or queue.is_ready(key, now) }
 
   for call in calls {
-    invariant queue.is_parked_on(key, event) or queue.is_ready(key, now)
+    invariant queue.is_parked_on(key, event) or is_ready_by_latest(queue, key, calls, now)
 
     if make(edit queue, call) is some(run) and run.key == key { return true }
   }
 
   queue.report(event, now)
   false
+}
+
+// A key stays parked on just the kinds that its worker gave, and nobody is given it, for as long as
+// it isn't marked and none of them is reported. This returns true if someone was given it.
+pub fn while_parked(
+  edit queue: Jobs,
+  run: Job,
+  kinds: List<Event>,
+  now: MonotonicTime,
+  calls: [Call],
+) -> Bool {
+  proved require queue.is_current(run)
+  proved require not queue.was_marked_during_run(run.key) and never_marks(calls, run.key)
+  proved require every kind in kinds {
+    not queue.heard_during_run(run.key, kind) and never_reports(calls, kind)
+  }
+
+  claim succeeds and not result and queue.is_parked(run.key)
+  claim every event: Event { queue.is_parked_on(run.key, event) == kinds.has(event) }
+
+  queue.finish(run, :park(kinds), now)
+  for call in calls {
+    invariant queue.is_parked(run.key)
+    invariant every event: Event { queue.is_parked_on(run.key, event) == kinds.has(event) }
+
+    if make(edit queue, call) is some(other) and other.key == run.key { return true }
+  }
+
+  false
+}
+
+// A key that's delayed and isn't marked is never given out early, and isn't lost or put off either.
+// This returns the time of the call that was given it, if any was.
+pub fn while_delayed(
+  edit queue: Jobs,
+  run: Job,
+  delay: Duration,
+  now: MonotonicTime,
+  calls: [Call],
+) -> MonotonicTime? {
+  proved require queue.is_current(run)
+  proved require not queue.was_marked_during_run(run.key) and never_marks(calls, run.key)
+
+  spec due = now + max(delay, 0s)
+
+  claim succeeds and if result is some(time) { time >= due } else { queue.due(run.key) == due }
+
+  queue.finish(run, :later(delay), now)
+  for call in calls {
+    invariant queue.due(run.key) == due
+
+    if make(edit queue, call) is some(other) and other.key == run.key { return call.now }
+  }
+
+  none
 }
 
 // A key that's ready stays ready until a worker is given it, which this returns true for.
