@@ -234,6 +234,36 @@ pub fn while_ready(edit queue: Jobs, key: Text, now: MonotonicTime, calls: [Call
   false
 }
 
+// Nobody jumps the line, or can starve a key by rerunning. This returns the keys that are given out
+// while one waits its turn. Each was ahead of it from the start, and none is given out twice.
+pub fn while_in_line(edit queue: Jobs, key: Text, calls: [Call]) -> List<Text> {
+  proved require every call in calls { queue.is_ready(key, call.now) }
+
+  claim every other in result { (old queue).is_ahead(other, key) }
+  claim every i in 0..result.size {
+    every j in 0..i { result[i] != result[j] }
+  }
+
+  var given = List<Text>()
+  for call in calls {
+    invariant queue.waits_as_in(old queue, key)
+    invariant every other: Text {
+      if queue.is_ahead(other, key) { (old queue).is_ahead(other, key) and not given.has(other) }
+    }
+
+    invariant every other in given { (old queue).is_ahead(other, key) }
+    invariant every i in 0..given.size {
+      every j in 0..i { given[i] != given[j] }
+    }
+
+    run = make(edit queue, call) else continue
+    if run.key == key { break }
+    given.push(run.key)
+  }
+
+  given
+}
+
 // A key that's idle is never given to a worker until it's marked.
 pub fn while_idle(edit queue: Jobs, key: Text, calls: [Call]) -> Bool {
   proved require queue.is_idle(key) and never_marks(calls, key)

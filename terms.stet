@@ -37,6 +37,13 @@ pub spec fn Queue.is_ahead(self, key: K, other: K) -> Bool {
     and place.is_ahead_of(other_place)
 }
 
+// Whether a key is behind every other that's due by the same time, even at the same instant.
+pub spec fn Queue.is_last_of_its_time(self, key: K) -> Bool {
+  @due(key) is some(time) and every other: K {
+    if other != key and @is_ready(other, time) { @is_ahead(other, key) }
+  }
+}
+
 pub spec fn Queue.is_parked(self, key: K) -> Bool { @parking.spots.has(key) }
 
 pub spec fn Queue.is_parked_on(self, key: K, kind: Kind) -> Bool { @parking.is_waiting(key, kind) }

@@ -87,6 +87,15 @@ pub fn Queue.report(edit self, kind: Kind, now: MonotonicTime) {
     if (old self).is_parked_on(key, kind) { @due(key) == now } else { @waits_as_in(old self, key) }
   }
 
+  // The keys that it wakes go behind all those that were ready.
+  claim every key: K {
+    every other: K {
+      if (old self).is_parked_on(key, kind) and (old self).is_ready(other, now) {
+        @is_ahead(other, key)
+      }
+    }
+  }
+
   claim identical(@runs.holds, old @runs.holds) and @runs.next_id == old @runs.next_id
   claim every key, _ in @runs.holds {
     every other: Kind {
@@ -105,6 +114,14 @@ pub fn Queue.report(edit self, kind: Kind, now: MonotonicTime) {
       } else {
         identical(@line.places.get(other), (old @line.places).get(other))
           and identical(@parking.spots.get(other), (old @parking.spots).get(other))
+      }
+    }
+
+    invariant every earlier: K {
+      every other: K {
+        if woken[..at].has(earlier) and (old self).is_ready(other, now) {
+          (old @line.places)[other].is_ahead_of(@line.places[earlier])
+        }
       }
     }
 
@@ -163,6 +180,7 @@ pub fn Queue.finish(edit self, run: Run<K, Kind>, take outcome: Outcome<Kind>, n
     }
   }
 
+  claim if succeeds and @due(run.key) is not none { @is_last_of_its_time(run.key) }
   claim every other: K { other == run.key or @keeps(old self, other) }
   claim @runs.next_id == old @runs.next_id
 
