@@ -92,6 +92,28 @@ test "a pool that's asleep wakes for the end of a delay, an event and a shorter 
   ]
 }
 
+// Marks a key in the instant after a pool has first found nothing to do, as another core could.
+shared type MarkAfterLook { has_marked: Bool = false }
+
+MarkAfterLook is Jobs {
+  fn start(edit self) -> Offer<Text, Event> {
+    offer = Jobs.start()
+    if not replace(edit @has_marked, true) { Jobs.mark("a") }
+    offer
+  }
+
+  forward mark, report, explain, explain_all, close, progress, changed_key, retry_delay
+  forward handle_permit, finish, finish_stopped_runs
+}
+
+test "a mark that comes just as a pool is going to sleep isn't missed" {
+  with Jobs = MarkAfterLook {} {
+    with_pool(1, _ => :done, () => {})
+  }
+
+  expect Runs.entries() == [("a", :marked, 0)]
+}
+
 test "closing lets the runs in progress end, and keeps the other keys" {
   with_pool(1, take_a_second, () => {
     for key in ["a", "b"] { Jobs.mark(key) }

@@ -72,6 +72,17 @@ fn plain_queue() {
   check(queue.explain_all(later).is_empty())
 }
 
+// The run needs every one of these events, so no sweep can forget any.
+fn one_long_run() {
+  now = Clock.monotonic()
+  var queue = Queue<Int, Event>.new()
+  queue.mark(0, now)
+  run = queue.next(now) else panic("the key is ready")
+  for key in 0..key_count { queue.report(:only(key), now) }
+  queue.finish(run, :park([:only(0)]), now) catch _ { panic("the run is in progress") }
+  check(queue.explain(0, now) is :ready(_))
+}
+
 locked port Jobs = pool.SharedQueue<Int, Event>
 
 // Each key's first run reports its event and then parks on it, so it has to get a second.
@@ -96,6 +107,7 @@ fn shared_queue(core_count: Int, workers: pool.WorkerCount) {
 
 fn main() {
   plain_queue()
+  timed("report during one long run", one_long_run)
   timed("200,000 runs by 8 workers", () => shared_queue(1, 8))
   timed("200,000 runs by 1,000 workers", () => shared_queue(1, 1000))
   timed("200,000 runs on 3 cores", () => shared_queue(3, 8))

@@ -160,6 +160,13 @@ test "an explanation notices a stop, though no pool is left" {
   }
 }
 
+test "all of a stopped pool's keys come back together" {
+  doomed_pool(["a", "b", "c"], stopped_at: 1s, never_answer)
+  expect Jobs.explain_all().count(entry => entry.1 is :running(_)) == 3
+  pause_until(4s)
+  expect Jobs.explain_all().count(entry => entry.1 is :ready(_)) == 3
+}
+
 test "a pool that ends passes on a stop that it was too busy to see" {
   beside_doomed_pool(() => {
     Jobs.mark("slow")
