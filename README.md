@@ -93,26 +93,47 @@ With a million keys in the queue, marking, taking, finishing or waking one takes
 two. A pool adds about 5 µs to a run.
 
 ## What's proved
-These hold for `Queue`, whatever calls are made in between and whatever times they give. proved.stet
-proves them for Text keys and a sample variant of kinds, from the claims on each call in
-workqueue.stet. Other types run the same code, but the proofs aren't repeated for them.
-- While a run is in progress, `next` never gives out its key. Finishing a run a second time fails,
-  and changes nothing.
+These are about `Queue`, and not `pool`. They're proved for Text keys and a sample variant of kinds.
+Other types run the same code, but the proofs aren't repeated for them.
+
+proved.stet proves these whatever other calls are made in between, and whatever times they give:
+- Until a run is finished, `next` never gives out its key. No other run can finish it, unless that
+  has the same queue id, key, number and start time. A run can't be finished twice, or in a queue
+  with another id.
 - A key that's marked during its run is ready when that run is finished, whatever the worker
   answers. If the next run isn't marked and answers `:done`, the key isn't run until it's marked.
-- A key that's parked on a kind is ready at once if that kind was reported during its run, and
-  otherwise when it's next reported.
-- A ready key stays ready until it's given out, and marking it changes nothing. `next` gives out a
-  key whenever one is ready, and it's the one that has been ready the longest.
-- A delayed key isn't given out early unless it's marked. A parked key stays parked until it's
-  marked or one of its kinds is reported.
+- A key that's parked on a kind is ready at once if that kind was reported during its run. Otherwise
+  it's ready when that's next reported, unless something woke it first. Then it has run already, or
+  is ready by the latest time that any call gave.
+- A parked key stays parked, on just the kinds that its worker gave, until it's marked or one of
+  them is reported.
+- A delayed key that isn't marked stays due at the end of its delay, and isn't given out earlier.
+- A ready key stays ready until it's given out.
+
+It proves this too, as long as no call gives a time from before the key became ready:
+- A ready key keeps its place. Only the keys that were ahead of it are given out first, each at most
+  once.
+
+workqueue.stet proves these of each single call, on any queue:
+- `next` gives out a key whenever one is ready, and it's the one that has been ready the longest.
+  `next_due` is the earliest time at which it has one.
+- A key that's marked, rerun, woken or delayed joins the line behind those that are due by the same
+  time, even at the same instant. Marking a key that's ready changes nothing for any key.
+- A `finish` that's refused changes nothing, and a run that's in progress is never refused.
 - A key is in only one place, and `explain` names that place.
 
-## What's only tested
-- A run's reason, the other details of an explanation, `explain_all`, and the order of the keys that
-  one report wakes. These are compared with a plain model, as is all of the above.
-- That old events and kinds are forgotten, so that they don't fill memory.
-- All of `pool`: waiting, closing, canceling and recovering from panics. Several pools and callers
-  are run against each other in many orders, on tasks and on cores.
+The proofs cover the calls that return, and don't rule out a panic.
 
-That the queue's indexes agree with each other is also checked as it runs, where a bug would panic.
+## What's only tested
+- A run's reason, the other details of an explanation, `explain_all`, and the order among the keys
+  that one report wakes. These are compared with a plain model.
+- That old events and kinds are forgotten, so that they don't fill memory, and that the calls stay
+  quick with a million keys.
+- All of `pool`: waiting, closing, canceling, recovering from panics and from stopped pools, and
+  holding a key until its run's cleanups have ended. Several pools and callers are run against each
+  other in many simulated orders, on tasks and on cores, while some are stopped or canceled.
+  test/stops.stet also stops pools on the real runtime.
+
+## What's checked as it runs
+That the queue's indexes agree with each other, and that a pool finishes each run once. A bug there
+would panic.

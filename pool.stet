@@ -99,6 +99,7 @@ pub fn serve<K: Key + Copy + Owned, Kind: Key + Copy + Owned>(
     max_tasks: workers,
     () => wait_for_run(queue),
     run => {
+      // After a panic, an isolated call waits for the run's cleanups before it fails.
       outcome = semaphore.with_permit_from(
         request => queue.handle_permit(run.id, request),
         () => tasks.isolated(() => work(run)) catch _ { :later(queue.retry_delay()) },
