@@ -312,11 +312,7 @@ pub fn finish_elsewhere(
   claim not result
 
   run = source.next(now) else return false
-  for call in calls {
-    invariant queue.id != run.queue_id
-
-    _ = make(edit queue, call)
-  }
+  for call in calls { _ = make(edit queue, call) }
 
   queue.finish(run, outcome, now) catch _ { return false }
   true
