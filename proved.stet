@@ -239,6 +239,7 @@ pub fn while_ready(edit queue: Jobs, key: Text, now: MonotonicTime, calls: [Call
 pub fn while_in_line(edit queue: Jobs, key: Text, calls: [Call]) -> List<Text> {
   proved require every call in calls { queue.is_ready(key, call.now) }
 
+  claim queue.is_running(key) or queue.waits_as_in(old queue, key)
   claim every other in result { (old queue).is_ahead(other, key) }
   claim every i in 0..result.size {
     every j in 0..i { result[i] != result[j] }
