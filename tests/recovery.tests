@@ -139,6 +139,42 @@ test "a stop isn't missed because the waiter that it woke was stopped too" {
   expect Runs.entries() == [("a", 4000)]
 }
 
+// Cancels the work at that time, a few turns after whatever else happens then.
+fn until_canceled(canceled_at: Duration, work: concurrent fn()) {
+  _ = tasks.race(work, () => {
+    pause_until(canceled_at)
+    for _ in 0..Sim.below(6) { _ = tasks.yield_now() }
+  })
+}
+
+// Serves the queue with a worker to spare, and a run that takes until 30 s even if it's canceled.
+fn serve_with_lingering_run(key: Str) {
+  Jobs.mark(key)
+  pool.serve(Jobs, 2, run => {
+    if run.key != key { return reconcile(run) }
+    tasks.uncanceled(1m, () => pause_until(30s))
+    :done
+  })
+}
+
+test "a stop isn't missed because the pools that it woke were canceled" {
+  sim.set_max_delay(0ms)
+  simulate(only: [], () => beside_doomed_pool(() => {
+    _ = tasks.all(
+      () => until_canceled(1s, () => tasks.each_index(2, n => {
+        pause(n * 10ms)
+        serve_with_lingering_run("lingering {n}")
+      })),
+      () => {
+        pause(100ms)
+        serve_for_a_minute()
+      },
+    )
+  }))
+
+  expect Runs.entries().filter(entry => entry.0 == "a") == [("a", 4000)]
+}
+
 test "a closed queue isn't waited for once its last pool has been stopped" {
   beside_doomed_pool(() => {
     Jobs.close()
