@@ -301,3 +301,57 @@ test "a slow cleanup holds up only its own key, and the queue isn't settled unti
 
   expect Runs.entries() == [("b", 5000), ("released", 5500), ("a", 5500)]
 }
+
+type Bystander = idle_pool | busy_pool | waiter
+type Exit = canceled | past_deadline | stopped
+
+fn stand_by(bystander: Bystander, n: Int) {
+  pause(n * 10ms)
+  match bystander {
+    :idle_pool => pool.serve(Jobs, 1, reconcile)
+    :busy_pool => serve_with_lingering_run("lingering {n}")
+    :waiter => _ = pool.wait_until_settled(Jobs)
+  }
+}
+
+fn leave_at(time: Duration, exit: Exit, work: concurrent fn()) {
+  match exit {
+    :canceled => until_canceled(time, work)
+    :past_deadline => _ = tasks.within(time - Runs.elapsed(), work)
+    :stopped => until_stopped(time, work)
+  }
+}
+
+// The bystanders have waited longer than the live pool, so they're woken first. They leave at the
+// instant that the key is free, which is at the stop, or else when its run's cleanup ends.
+test "a live pool gets a stopped run's key on time, whoever else was waiting and however they left" {
+  sim.set_max_delay(0ms)
+  bystander = each(Bystander.all)
+  exit = each(Exit.all)
+  count = each(2, 4)  // A stop makes several wakes, and they have to use up all of them.
+  release_time = each(0s, 500ms)
+  free_at = 1s + release_time
+  with Jobs = pool.new<Text, Event>(retry_after_panic: 0s) {
+    simulate(only: [], () => {
+      _ = tasks.all(
+        () => doomed_pool(["a"], 1s, run => {
+          if release_time == 0s {
+            never_answer(run)
+          } else {
+            hold_resource_in(:the_run, release_time)
+          }
+        }),
+        () => {
+          pause_until(free_at - 200ms)
+          leave_at(free_at, exit, () => tasks.each_index(count, n => stand_by(bystander, n)))
+        },
+        () => {
+          pause_until(free_at - 100ms)
+          serve_for_a_minute()
+        },
+      )
+    })
+  }
+
+  expect Runs.entries().first_where(entry => entry.0 == "a") == ("a", free_at.ms())
+}
