@@ -111,7 +111,7 @@ pub fn serve<K: Key + Copy + Owned, Kind: Key + Copy + Owned>(
     },
   )
 
-  // This pool may have been the one that was woken for a stopped run, just as it was ending.
+  // A pool that was too busy to wait may be the last to look, so it starts any retry delays.
   queue.finish_stopped_runs()
   relay.cancel()
 }
@@ -153,6 +153,9 @@ fn wait_for_run<K: Key + Copy + Owned, Kind: Key + Copy + Owned>(
     }
   }
 
+  // The last wait may have used up a stopped run's wake, just before a cancel. This can't be left
+  // until `serve` returns, since the pool's other runs may take any time to end.
+  queue.finish_stopped_runs()
   :done
 }
 
