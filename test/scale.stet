@@ -76,11 +76,37 @@ fn plain_queue() {
 fn one_long_run() {
   now = Clock.monotonic()
   var queue = Queue<Int, Event>.new()
-  queue.mark(0, now)
-  run = queue.next(now) else panic("the key is ready")
+  run = start(edit queue, 0, now)
   for key in 0..key_count { queue.report(:only(key), now) }
   queue.finish(run, :park([:only(0)]), now) catch _ { panic("the run is in progress") }
   check(queue.explain(0, now) is :ready(_))
+}
+
+// Stops a stage that should take a second or two, and would take minutes if a call scanned.
+fn with_cpu_limit(work: concurrent fn()) {
+  tasks.isolated(limits: tasks.Limits { cpu: :total(30s) }, work) catch _ {
+    panic("a stage was stopped")
+  }
+}
+
+fn start(edit queue: Queue<Int, Event>, key: Int, now: MonotonicTime) -> Run<Int, Event> {
+  queue.mark(key, now)
+  run = queue.next(now) else panic("the key is ready")
+  check(run.key == key)
+  run
+}
+
+// The queue keeps these events for one long run, and they're nothing to the runs that began later.
+fn explain_after_long_run() {
+  now = Clock.monotonic()
+  var queue = Queue<Int, Event>.new()
+  _ = start(edit queue, 0, now)
+  for key in 0..key_count { queue.report(:only(key), now) }
+  for key in 1..=key_count / 10 { _ = start(edit queue, key, now) }
+  all = queue.explain_all(now)
+  check(
+    all.count(entry => entry.1 is :running(running) and running.events.is_empty()) == all.size - 1
+  )
 }
 
 locked port Jobs = pool.SharedQueue<Int, Event>
@@ -108,6 +134,7 @@ fn shared_queue(core_count: Int, workers: pool.WorkerCount) {
 fn main() {
   plain_queue()
   timed("report during one long run", one_long_run)
+  timed("explain the runs that came after it", () => with_cpu_limit(explain_after_long_run))
   timed("200,000 runs by 8 workers", () => shared_queue(1, 8))
   timed("200,000 runs by 1,000 workers", () => shared_queue(1, 1000))
   timed("200,000 runs on 3 cores", () => shared_queue(3, 8))
