@@ -27,7 +27,7 @@ fn drain(
 ) -> Int {
   var count = 0
   while queue.next(now) is some(run) {
-    queue.finish(run, work(run.key), now) catch _ { panic("the run is in progress") }
+    finish(edit queue, run, work(run.key), now)
     count += 1
   }
 
@@ -63,9 +63,7 @@ fn plain_queue() {
   timed("report during all runs", () => for key in 0..key_count { queue.report(:only(key), later) })
   timed(
     "park too late",
-    () => for run in runs {
-      queue.finish(run, :park([:only(run.key)]), later) catch _ { panic("the run is in progress") }
-    },
+    () => for run in runs { finish(edit queue, run, :park([:only(run.key)]), later) },
   )
 
   timed("run and finish", () => check(drain(edit queue, later, _ => :done) == key_count))
@@ -78,7 +76,7 @@ fn one_long_run() {
   var queue = Queue<Int, Event>.new()
   run = start(edit queue, 0, now)
   for key in 0..key_count { queue.report(:only(key), now) }
-  queue.finish(run, :park([:only(0)]), now) catch _ { panic("the run is in progress") }
+  finish(edit queue, run, :park([:only(0)]), now)
   check(queue.explain(0, now) is :ready(_))
 }
 
@@ -109,6 +107,53 @@ fn explain_after_long_run() {
   )
 }
 
+fn finish(
+  edit queue: Queue<Int, Event>,
+  run: Run<Int, Event>,
+  outcome: Outcome<Event>,
+  now: MonotonicTime,
+) {
+  queue.finish(run, outcome, now) catch _ { panic("the run is in progress") }
+}
+
+// Every part of the queue is large: the line, the parked keys, the runs and the events they've
+// seen.
+fn crowded_queue(now: MonotonicTime) -> Queue<Int, Event> {
+  var queue = Queue<Int, Event>.new()
+  _ = start(edit queue, 0, now)
+  for key in 1..key_count { queue.report(:only(key), now) }
+  for key in 1..key_count {
+    run = start(edit queue, key, now)
+    if key % 3 == 1 { finish(edit queue, run, :later(1h), now) }
+    if key % 3 == 2 { finish(edit queue, run, :park([:everyone, :only(key)]), now) }
+  }
+
+  queue
+}
+
+// Takes one key through every place, with every call, over and over. Each of those answers is
+// small, so no call may cost more for the crowd around it, or for what has been done before.
+fn every_call_in_a_crowd() {
+  now = Clock.monotonic()
+  var queue = crowded_queue(now)
+  key = -1
+  for _ in 0..key_count / 5 {
+    run = start(edit queue, key, now)
+    queue.report(:only(key), now)
+    check(queue.explain(key, now) is :running(running) and running.events.size == 1)
+    finish(edit queue, run, :later(2h), now)
+    check(queue.explain(key, now) is :delayed(_) and queue.next_due() == now + 1h)
+    finish(edit queue, start(edit queue, key, now), :park([:only(key)]), now)
+    check(queue.explain(key, now) is :parked(_))
+    queue.report(:only(key), now)
+    check(queue.explain(key, now) is :ready(_))
+    finish(edit queue, start(edit queue, key, now), :done, now)
+    check(queue.explain(key, now) is :idle)
+  }
+
+  check(queue.explain_all(now).size == key_count)
+}
+
 locked port Jobs = pool.SharedQueue<Int, Event>
 
 // Each key's first run reports its event and then parks on it, so it has to get a second.
@@ -133,6 +178,7 @@ fn shared_queue(core_count: Int, workers: pool.WorkerCount) {
 
 fn main() {
   plain_queue()
+  timed("every call in a crowd", () => with_cpu_limit(every_call_in_a_crowd))
   timed("report during one long run", one_long_run)
   timed("explain the runs that came after it", () => with_cpu_limit(explain_after_long_run))
   timed("200,000 runs by 8 workers", () => shared_queue(1, 8))
