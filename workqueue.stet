@@ -219,7 +219,9 @@ pub fn Queue.explain(self, key: K, now: MonotonicTime) -> Status<Kind> {
   claim match result {
     :idle => @is_idle(key)
     :ready(_) => @is_ready(key, now)
-    :running(running) => @is_running(key) and running.is_marked == @was_marked_during_run(key)
+    :running(running) => @is_running(key)
+      and running.is_marked == @was_marked_during_run(key)
+      and every kind: Kind { running.events.has(kind) == @heard_during_run(key, kind) }
     :delayed(delayed) => @due(key) == now + delayed.left and not @is_ready(key, now)
     :parked(parked) => @is_parked(key)
       and every kind: Kind { parked.kinds.has(kind) == @is_parked_on(key, kind) }

@@ -1,18 +1,27 @@
 // The keys that workers hold, and what has happened to each since its run began.
 //
 // An event is stored once, and not for each run, so a report costs the same however many workers
-// there are. Runs and events are ordered by the runs' ids, since their times could tie.
+// there are. Reports are numbered, since their times could tie with a run's.
+import sorted
 
-pub data Hold { id: Int, since: MonotonicTime, is_marked: Bool }
+// The run hears the report that's numbered `first_report`, and all those after it.
+pub data Hold { id: Int, since: MonotonicTime, first_report: Int, is_marked: Bool }
 
 pub type Runs<K: Key + Copy + Owned, Kind: Key + Copy + Owned> {
   pub readonly holds: Map<K, Hold>,
   pub readonly next_id: Int,
-  heard_below: Map<Kind, Int>,  // The runs with lower ids began before the kind's latest report.
-  kept_by_sweep: Size,          // How many kinds the last sweep left.
+  last_report: Map<Kind, Int>,
+  // So that a run's events are found without the older ones.
+  by_report: sorted.SortedMap<Int, Kind>,
+  next_report: Int,
+  swept_at: Int,  // What `next_report` was at the last sweep.
 }
-  claim every _, hold in @holds { hold.id < @next_id }
-  claim every _, limit in @heard_below { limit <= @next_id }
+  claim every _, hold in @holds { hold.id < @next_id and hold.first_report <= @next_report }
+  claim @by_report.is_valid()
+  claim every kind, number in @last_report {
+    number < @next_report and @by_report.get(number) == kind
+  }
+  claim every entry in @by_report.entries() { @last_report.get(entry.value) == entry.key }
 
 // Whether a key's run is the same one as before, with the same marks and events.
 pub spec fn Runs.keeps(self, before: Runs<K, Kind>, key: K) -> Bool {
@@ -23,19 +32,29 @@ pub spec fn Runs.keeps(self, before: Runs<K, Kind>, key: K) -> Bool {
 pub fn Runs.new() -> Runs<K, Kind> {
   claim result.holds.is_empty()
 
-  Runs { holds: Map(), next_id: 0, heard_below: Map(), kept_by_sweep: 0 }
+  Runs {
+    holds: Map(),
+    next_id: 0,
+    last_report: Map(),
+    by_report: sorted.SortedMap.new(),
+    next_report: 0,
+    swept_at: 0,
+  }
 }
 
 // Begins a run, and returns an id that no earlier run had.
 pub fn Runs.begin(edit self, take key: K, now: MonotonicTime) -> Int {
   claim result == old @next_id and @next_id == result + 1
-  claim @holds.get(key) == Hold { id: result, since: now, is_marked: false }
+  claim @holds.get(key) is some(hold)
+    and hold.id == result
+    and hold.since == now
+    and not hold.is_marked
   claim every kind: Kind { not @has_heard(key, kind) }
   claim every other: K { other == key or @keeps(old self, other) }
 
   id = @next_id
   @next_id += 1
-  @holds.put(key, Hold { id, since: now, is_marked: false })
+  @holds.put(key, Hold { id, since: now, first_report: @next_report, is_marked: false })
   id
 }
 
@@ -67,20 +86,45 @@ pub fn Runs.hear(edit self, kind: Kind) {
 
   if @holds.is_empty() { return }
 
-  // A sweep visits every run and every kind, so it waits until enough new kinds have paid for it.
-  if @heard_below.size >= 2 * @kept_by_sweep + @holds.size { @sweep() }
-  @heard_below.set(kind, @next_id)
+  // A sweep visits every run, so it waits until enough reports have paid for it.
+  if @next_report - @swept_at >= @holds.size { @sweep() }
+
+  number = @next_report
+  @next_report += 1
+  if @last_report.put(kind, number) is some(earlier) { _ = @by_report.remove(earlier) }
+  _ = @by_report.put(number, kind)
 }
 
 // Whether the key is running, and an event of this kind has been reported since that run began.
 pub fn Runs.has_heard(self, key: K, kind: Kind) -> Bool {
-  @holds.get(key) is some(hold) and @heard_below.get(kind) is some(limit) and hold.id < limit
+  @holds.get(key) is some(hold)
+    and @last_report.get(kind) is some(number)
+    and number >= hold.first_report
 }
 
+// Returns the kinds in the order of their latest reports.
 pub fn Runs.events_heard(self, hold: Hold) -> Set<Kind> {
+  claim every kind: Kind {
+    result.has(kind) == (@last_report.get(kind) is some(number) and number >= hold.first_report)
+  }
+
   var kinds = Set<Kind>()
-  for kind, limit in @heard_below {
-    if hold.id < limit { kinds.add(kind) }
+  for entry in @by_report.iter().at_least(hold.first_report) {
+    invariant every kind in kinds {
+      @last_report.get(kind) is some(number) and number >= hold.first_report
+    }
+
+    invariant every left in _rest.entries() {
+      @last_report.get(left.value) == left.key and left.key >= hold.first_report
+    }
+
+    invariant every kind, number in @last_report {
+      number < hold.first_report
+        or kinds.has(kind)
+        or _rest.entries().any(left => left.value == kind)
+    }
+
+    kinds.add(entry.value)
   }
 
   kinds
@@ -95,8 +139,8 @@ pub fn Runs.end(edit self, key: K) {
 
   @holds.swap_remove(key)
   if @holds.is_empty() {
-    @heard_below = Map()
-    @kept_by_sweep = 0
+    @last_report = Map()
+    @by_report = sorted.SortedMap.new()
   }
 }
 
@@ -106,9 +150,13 @@ fn Runs.sweep(edit self) {
   claim identical(@holds, old @holds) and @next_id == old @next_id
   claim every key: K { @keeps(old self, key) }
 
-  var oldest = @next_id
-  for _, hold in @holds { oldest = min(oldest, hold.id) }
-  prove every _, hold in @holds { oldest <= hold.id }
-  @heard_below.retain((_, limit) => oldest < limit)
-  @kept_by_sweep = @heard_below.size
+  var oldest = @next_report
+  for _, hold in @holds { oldest = min(oldest, hold.first_report) }
+  prove every _, hold in @holds { oldest <= hold.first_report }
+  while @by_report.first() is some(first) and first.key < oldest {
+    entry = @by_report.pop_first() else panic("it has a first entry")
+    @last_report.swap_remove(entry.value)
+  }
+
+  @swept_at = @next_report
 }
