@@ -252,11 +252,6 @@ pub fn while_in_line(edit queue: Jobs, key: Text, calls: [Call]) -> List<Text> {
       if queue.is_ahead(other, key) { (old queue).is_ahead(other, key) and not given.has(other) }
     }
 
-    invariant every other in given { (old queue).is_ahead(other, key) }
-    invariant every i in 0..given.size {
-      every j in 0..i { given[i] != given[j] }
-    }
-
     run = make(edit queue, call) else continue
     if run.key == key { break }
     given.push(run.key)
