@@ -12,6 +12,15 @@
   which every user would have to grant. So `finish` can't refuse a run from another queue with the
   same id, if its key, number and start time all match a run in progress. Rule 1 relies on callers
   to avoid that, or to give their queues different ids. Pools finish their own runs, and are safe.
+  Making `id` required would force each caller to choose one, but would break `Queue.new()`.
+- **What if a caller gives `Queue` a time that's earlier than its last?** Here it's believed. No key
+  is lost, but a key that's marked with an old time goes ahead of those marked before it, even if it
+  was already ready. A marked key is shown as delayed, and isn't given out, at a time before its
+  mark. The queue could use the latest time that it has seen instead, but then one time that's far
+  in the future would spoil all later delays. Pools read the clock themselves, and aren't affected.
+- **Should a run have a time limit?** Here it doesn't. One that never ends holds its key for good,
+  and the queue has to remember every kind that's reported from then on, to keep rule 3. It could
+  cap those and rerun the key when in doubt, but that would bend rule 6.
 
 ## Rules that must always hold
 1. A key is never held by two workers.
@@ -34,6 +43,9 @@
 - A key that's parked on no kinds waits for a mark.
 - If a mark and an event both came during a run, the next run's reason is the mark. Of several
   events, it's the first in the worker's list.
+- A running key's explanation lists the kinds that it has seen in the order of their latest reports.
+- A pool's run begins when it takes the key. If the pool is canceled just then, the key goes to the
+  back of the line like any canceled run's, though the work was never called.
 - In a pool, a run that follows a panic or a cancel has the reason `delay_ended`, unless the key was
   marked. A mark cuts the wait after a panic short, like any other delay.
 - If a whole pool is stopped, as by a panic in the request that called `serve`, its keys are shown as

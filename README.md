@@ -83,6 +83,7 @@ fn main() {
 ```
 Give every run back to the queue that it came from, even if your work fails, since its key is held
 until then. When `next` returns none, sleep until `next_due()` or your next mark or report.
+Don't give a time that's earlier than the last, since those times decide the order of the line.
 
 **If you have several queues of one type, give each its own id,** as in `.new(id: 2)`. Then `finish`
 refuses the others' runs. Queues that share an id, as copies do and as all do by default, can only
@@ -90,7 +91,11 @@ tell their runs apart by key, number and start time. If all three match, a run t
 wrong queue ends that queue's own run, and its key can go to a second worker.
 
 With a million keys in the queue, marking, taking, finishing or waking one takes a microsecond or
-two. A pool adds about 5 µs to a run.
+two. A pool adds about 5 µs to a run. Two things can cost more:
+- The queue remembers each different kind that's reported until the runs in progress have ended, at
+  about 50 MB for a million small ones. So if your kinds hold data, put a time limit on your work.
+- If a pool is stopped with thousands of runs whose cleanups outlast the retry delay, taking their
+  keys back is slow: about 1 s for 5,000 runs, and 15 s for 20,000.
 
 ## What's proved
 These are about `Queue`, and not `pool`. They're proved for Text keys and a sample variant of kinds.
@@ -120,7 +125,8 @@ workqueue.stet proves these of each single call, on any queue:
 - A key that's marked, rerun, woken or delayed joins the line behind those that are due by the same
   time, even at the same instant. Marking a key that's ready changes nothing for any key.
 - A `finish` that's refused changes nothing, and a run that's in progress is never refused.
-- A key is in only one place, and `explain` names that place.
+- A key is in only one place, and `explain` names that place. For a running key, it says just which
+  kinds have been reported during that run, and whether the key has been marked.
 
 The proofs cover the calls that return, and don't rule out a panic.
 
