@@ -6,6 +6,7 @@ pub type Reason<Kind: Copy + Owned> =
   | marked
   | marked_during_run
   | delay_ended
+  | backoff_ended
   | event(Kind)
   | event_during_run(Kind)
 
@@ -16,6 +17,9 @@ pub type Status<Kind: Key + Copy + Owned> =
   | running(Running<Kind>)
   | delayed(Delayed)
   | parked(Parked<Kind>)
+
+// How many of a key's runs have failed in a row, and what the last of them said.
+pub data Failures { count: Int, message: Text }
 
 // The key is waiting for a worker, behind `ahead` other keys.
 pub data Ready<Kind: Copy + Owned> { reason: Reason<Kind>, waited: Duration, ahead: Int }
@@ -35,6 +39,7 @@ pub Reason<Kind: Shown + Copy + Owned> is Shown {
       :marked => "it was marked"
       :marked_during_run => "it was marked during its last run"
       :delay_ended => "its delay ended"
+      :backoff_ended => "its wait after a failure ended"
       :event(kind) => "{kind} was reported"
       :event_during_run(kind) => "{kind} was reported during its last run"
     }

@@ -6,22 +6,30 @@
 
 pub module
 
-part status, terms
+part status, terms, waits
 
 import ./inner/line { Line, Place }
 import ./inner/parking { Parking }
 import ./inner/runs { Hold, Runs }
 
 // K names a thing that needs attention, and Kind is a kind of event. A key is in at most one of
-// these parts, and the queue keeps nothing about a key that's in none.
+// `line`, `runs` and `parking`, and the queue keeps nothing about a key that's in none.
+//
+// The exception is a key that's backing off, which waits for a time and for events at once. It's in
+// line with the note `backoff_ended`, and has a parking spot for its kinds. Nothing happens at the
+// moment that its wait ends, so the spot is left until a report or `next` comes across it.
 pub type Queue<K: Key + Copy + Owned, Kind: Key + Copy + Owned> {
   pub readonly id: Int,
+  pub readonly backoff: Backoff,
   line: Line<K, Reason<Kind>>,
   runs: Runs<K, Kind>,
   parking: Parking<K, Kind>,
+  failures: Map<K, Failures>,
 }
   claim every key, _ in @runs.holds { not @line.places.has(key) and not @parking.spots.has(key) }
-  claim every key, _ in @parking.spots { not @line.places.has(key) }
+  claim every key, _ in @parking.spots {
+    if @line.places.get(key) is some(place) { place.note is :backoff_ended }
+  }
   claim every method { @id == old @id }
 
 // What a worker says at the end of a run.
@@ -29,13 +37,20 @@ pub type Queue<K: Key + Copy + Owned, Kind: Key + Copy + Owned> {
 // - `later`: run it again after this long. With no time, or less, it joins the back of the line.
 // - `park`: run it again when any of these kinds of event is reported, or at once if one was
 //   reported during this run. With no kinds, only a mark wakes it.
-pub type Outcome<Kind: Copy + Owned> = done | later(Duration) | park(List<Kind>)
+// - `failed`: it went wrong, as the message says. Run it again after the queue's backoff, which no
+//   mark shortens, or when any of these kinds is reported, as for `park`. There needn't be any.
+pub type Outcome<Kind: Copy + Owned> =
+  | done
+  | later(Duration)
+  | park(List<Kind>)
+  | failed(Text, List<Kind>)
 
 // One worker's hold on a key. Nobody else gets the key until this is passed to `finish`.
 pub type Run<K: Copy + Owned, Kind: Copy + Owned> {
   pub readonly key: K,
   pub readonly reason: Reason<Kind>,
-  pub readonly id: Int,  // No two of a queue's runs have the same id.
+  pub readonly failure_count: Int,  // How many of the key's runs have failed in a row, so far.
+  pub readonly id: Int,             // No two of a queue's runs have the same id.
   pub readonly queue_id: Int,
   pub readonly began: MonotonicTime,
 }
@@ -49,14 +64,15 @@ NotRunning is Shown {
 
 // If a program has several queues of one type, give each its own id, so that it refuses the others'
 // runs. A plain value has no other identity: two queues that were told the same things are equal.
-pub fn Queue.new(id: Int = 0) -> Queue<K, Kind> {
+pub fn Queue.new(id: Int = 0, backoff: Backoff = default_backoff) -> Queue<K, Kind> {
   claim result.id == id and every key: K { result.is_idle(key) }
 
-  Queue { id, line: Line.new(), runs: Runs.new(), parking: Parking.new() }
+  Queue { id, backoff, line: Line.new(), runs: Runs.new(), parking: Parking.new(), failures: Map() }
 }
 
 // Says that a key needs attention. A key that's already ready keeps its place, and one that's
 // delayed or parked is ready at once. One that's running is ready again when that run is finished.
+// A mark never shortens the wait after a failure, since the failing work may be what made it.
 pub fn Queue.mark(edit self, take key: K, now: MonotonicTime) {
   claim if (old self).is_running(key) {
     @was_marked_during_run(key)
@@ -75,13 +91,14 @@ pub fn Queue.mark(edit self, take key: K, now: MonotonicTime) {
   claim every other: K { other == key or @keeps(old self, other) }
   claim @runs.next_id == old @runs.next_id
 
-  if @runs.mark(key) or @line.is_due(key, now) { return }
+  if @runs.mark(key) or @line.is_due(key, now) or @is_backing_off(key, now) { return }
   @parking.remove(key)
   @line.put(key, now, :marked)
 }
 
-// Says that an event has happened. The keys that are parked on its kind become ready, in the order
-// that they were parked. Each run in progress remembers it, in case its key is about to be parked.
+// Says that an event has happened. The keys that are parked or backing off on its kind become
+// ready, in the order that they began to wait. Each run in progress remembers it, in case its key
+// is about to wait for it.
 pub fn Queue.report(edit self, kind: Kind, now: MonotonicTime) {
   claim every key: K {
     if (old self).is_parked_on(key, kind) { @due(key) == now } else { @waits_as_in(old self, key) }
@@ -126,7 +143,7 @@ pub fn Queue.report(edit self, kind: Kind, now: MonotonicTime) {
     }
 
     @parking.remove(key)
-    @line.put(key, now, :event(kind))
+    if not @line.is_due(key, now) { @line.put(key, now, :event(kind)) }
   }
 }
 
@@ -158,18 +175,21 @@ pub fn Queue.next(edit self, now: MonotonicTime) -> Run<K, Kind>? {
   claim @runs.next_id >= old @runs.next_id
 
   (key, reason) = try @line.pop_due(now)
+  if reason is :backoff_ended { @parking.remove(key) }
   id = @runs.begin(key, now)
-  Run { key, reason, id, queue_id: @id, began: now }
+  Run { key, reason, failure_count: @failure_count(key), id, queue_id: @id, began: now }
 }
 
 // Ends a run that this queue started. If the key was marked during it, the key is ready again,
-// whatever the outcome, since the worker may have decided that before the key changed.
+// unless the run failed, since the worker may have decided its answer before the key changed. Every
+// answer but `failed` clears the key's failures.
 pub fn Queue.finish(edit self, run: Run<K, Kind>, take outcome: Outcome<Kind>, now: MonotonicTime)
     fails NotRunning {
   claim fails == not (old self).is_current(run)
   claim if fails { identical(self, old self) } else { @has_ended(run) and not @is_running(run.key) }
   claim if succeeds {
     match old outcome {
+      :failed(_, _) => @due(run.key) is not none
       _ if (old self).was_marked_during_run(run.key) => @due(run.key) == now
       :done => @is_idle(run.key)
       :later(delay) => @due(run.key) == now + max(delay, 0s)
@@ -187,7 +207,18 @@ pub fn Queue.finish(edit self, run: Run<K, Kind>, take outcome: Outcome<Kind>, n
   hold = @runs.holds.get(run.key) else fail NotRunning {}
   if run.queue_id != @id or run.id != hold.id or run.began != hold.since { fail NotRunning {} }
 
+  if outcome is not :failed(_, _) { @failures.swap_remove(run.key) }
   match outcome {
+    :failed(message, kinds) => {
+      count = @failure_count(run.key) + 1
+      @failures.put(run.key, Failures { count, message })
+      if kinds.first_where(kind => @runs.has_heard(run.key, kind)) is some(kind) {
+        @line.put(run.key, now, :event_during_run(kind))
+      } else {
+        @line.put(run.key, now + @backoff.wait_after(count), :backoff_ended)
+        @parking.add(run.key, kinds, now)
+      }
+    }
     _ if hold.is_marked => @line.put(run.key, now, :marked_during_run)
     :done => {}
     :later(delay) => @line.put(run.key, now + max(delay, 0s), :delay_ended)
@@ -201,7 +232,7 @@ pub fn Queue.finish(edit self, run: Run<K, Kind>, take outcome: Outcome<Kind>, n
 }
 
 // Returns the earliest time at which `next` has a key, which is past if one is ready. It's none if
-// no key is ready or delayed. Any call that changes the queue may change it.
+// no key is ready, delayed or backing off. Any call that changes the queue may change it.
 pub fn Queue.next_due(self) -> MonotonicTime? {
   claim every key: K {
     if @due(key) is some(due) { result is some(time) and time <= due }
@@ -247,8 +278,17 @@ pub fn Queue.explain_all(self, now: MonotonicTime) -> List<(K, Status<Kind>)> {
     all.push((key, status_in_line(@line.places[key], ahead, now)))
   }
 
-  for key in @parking.keys() { all.push((key, @explain(key, now))) }
+  for key in @parking.keys() {
+    if not @line.places.has(key) { all.push((key, @explain(key, now))) }
+  }
+
   all
+}
+
+internal fn Queue.failure_count(self, key: K) -> Int { @failures.get(key)?.count else 0 }
+
+internal fn Queue.is_backing_off(self, key: K, now: MonotonicTime) -> Bool {
+  @line.places.get(key) is some(place) and place.note is :backoff_ended and place.due > now
 }
 
 fn status_in_line<Kind: Key + Copy + Owned>(

@@ -223,3 +223,23 @@ test "every key is explained, in the order that it will be dealt with" {
 
 expect "{Reason<Event>.marked_during_run}" == "it was marked during its last run"
 expect "{Reason<Event>.event_during_run(:disk)}" == "disk was reported during its last run"
+
+test "the wait doubles from a second to five minutes, unless it's set otherwise" {
+  backoff = each(default_backoff, Backoff())
+  expect List.filled_by(11, n => backoff.wait_after(n + 1))
+    == [1s, 2s, 4s, 8s, 16s, 32s, 64s, 128s, 256s, 5m, 5m]
+  expect Backoff(first: 3s, longest: 3s).wait_after(each(1, 2)) == 3s
+}
+
+test "no count of failures makes the wait wrap around, or slow to work out" {
+  longest = Duration.from_seconds(Int.max_value())
+  backoff = Backoff(1us, longest)
+  expect backoff.wait_after(41) == (1 << 40) * 1us
+  expect backoff.wait_after(each(61, 62, 64, 65, Int.max_value())) == longest
+}
+
+test "a first wait of zero or less is refused, and so is a longest wait below the first" {
+  expect Backoff(first: each(0s, -1us)) fails :first_not_positive
+  expect Backoff(first: 2s, longest: 2s - 1us) fails :longest_below_first
+  expect Backoff(first: 6m) fails :longest_below_first
+}

@@ -2,7 +2,7 @@
 // no tickets, and each run keeps its own set of events.
 import random
 import ../workqueue {
-  Delayed, NotRunning, Outcome, Parked, Queue, Ready, Reason, Run, Running, Status,
+  Backoff, Delayed, NotRunning, Outcome, Parked, Queue, Ready, Reason, Run, Running, Status,
 }
 
 type Name = a | b | c | d
@@ -13,9 +13,18 @@ type Place =
   | held(MonotonicTime, Bool, Set<Event>)
   | due(MonotonicTime, Reason<Event>)
   | blocked(MonotonicTime, List<Event>)
+  | retry_at(MonotonicTime, List<Event>)
 
 // A key goes to the end of the list whenever it moves to another place.
-type Model { rows: List<(Name, Place)> = [] }
+type Model {
+  rows: List<(Name, Place)> = [],
+  errors: List<(Name, Text)> = [],  // Every failure since its key last gave another answer.
+}
+
+// The waits after one failure, two, and any more.
+const waits: List<Duration> = [1s, 2s, 3s]
+
+fn Model.failure_count(self, name: Name) -> Int { @errors.count(error => error.0 == name) }
 
 fn Model.place(self, name: Name) -> Place? { (try @rows.first_where(row => row.0 == name)).1 }
 
@@ -28,6 +37,7 @@ fn Model.mark(edit self, name: Name, now: MonotonicTime) {
   for edit row in @rows {
     if row.0 != name { continue }
     if row.1 is :due(time, _) and time <= now { return }
+    if row.1 is :retry_at(_, _) { return }
     if row.1 is :held(since, _, events) {
       row.1 = :held(since, true, events)
       return
@@ -42,10 +52,17 @@ fn Model.report(edit self, event: Event, now: MonotonicTime) {
     if row.1 is :held(since, is_marked, events) {
       row.1 = :held(since, is_marked, events.union(Set.of([event])))
     }
+
+    // A wait that this report finds over stays over, even for a report with an earlier time.
+    if row.1 is :retry_at(time, kinds) and kinds.has(event) and time <= now {
+      row.1 = :retry_at(time, [])
+    }
   }
 
   for (name, place) in copy @rows {
-    if place is :blocked(_, kinds) and kinds.has(event) { @move(name, :due(now, :event(event))) }
+    if place is :blocked(_, kinds) | :retry_at(_, kinds) and kinds.has(event) {
+      @move(name, :due(now, :event(event)))
+    }
   }
 }
 
@@ -54,6 +71,7 @@ fn Model.line(self) -> List<(Name, MonotonicTime, Reason<Event>)> {
   var line = List<(Name, MonotonicTime, Reason<Event>)>()
   for (name, place) in @rows {
     if place is :due(time, reason) { line.push((name, time, reason)) }
+    if place is :retry_at(time, _) { line.push((name, time, :backoff_ended)) }
   }
 
   line.sorted_by(entry => entry.1)
@@ -69,8 +87,19 @@ fn Model.next(edit self, now: MonotonicTime) -> (Name, Reason<Event>)? {
 
 fn Model.finish(edit self, name: Name, outcome: Outcome<Event>, now: MonotonicTime) {
   some(:held(_, is_marked, events)) = @place(name) else panic("the test only finishes held keys")
-  if is_marked { return @move(name, :due(now, :marked_during_run)) }
+  if outcome is not :failed(_, _) {
+    @errors.retain(error => error.0 != name)
+    if is_marked { return @move(name, :due(now, :marked_during_run)) }
+  }
+
   match outcome {
+    :failed(message, kinds) => {
+      wait = waits[min(@failure_count(name), 2)]
+      @errors.push((name, message))
+      seen = kinds.filter(kind => events.has(kind))
+      if not seen.is_empty() { return @move(name, :due(now, :event_during_run(seen[0]))) }
+      @move(name, :retry_at(now + wait, kinds))
+    }
     :done => @move(name, none)
     :later(delay) => @move(name, :due(if delay > 0s { now + delay } else { now }, :delay_ended))
     :park(kinds) => {
@@ -116,15 +145,20 @@ type Step =
   | done(u8)
   | later(u8, Seconds)
   | park(u8, List<Event>)
+  | failed(u8, List<Event>)
   | finish_again(u8)
   | wait(Seconds)
 
 type Trial {
   now: MonotonicTime,
-  queue: Queue<Name, Event> = Queue.new(),
+  queue: Queue<Name, Event>,
   model: Model = Model {},
   held: List<Run<Name, Event>> = [],
   ended: List<Run<Name, Event>> = [],
+}
+
+fn Trial.new() -> Trial {
+  Trial { now: Clock.monotonic(), queue: Queue.new(backoff: Backoff(first: 1s, longest: 3s)) }
 }
 
 fn Trial.finish(edit self, pick: u8, outcome: Outcome<Event>) {
@@ -150,12 +184,14 @@ fn Trial.take_step(edit self, step: Step) {
       expect started.map(run => (run.key, run.reason)) == @model.next(@now)
       if started is some(run) {
         expect @held.all(other => other.key != run.key)
+        expect run.failure_count == @model.failure_count(run.key)
         @held.push(run)
       }
     }
     :done(pick) => @finish(pick, :done)
     :later(pick, seconds) => @finish(pick, :later(seconds * 1s))
     :park(pick, kinds) => @finish(pick, :park(kinds))
+    :failed(pick, kinds) => @finish(pick, :failed("error {@ended.size}", kinds))
     :finish_again(pick) => if not @ended.is_empty() {
       expect @queue.finish(@ended[Int(pick) % @ended.size], :later(1s), @now) fails NotRunning {}
     }
@@ -171,16 +207,16 @@ fn Trial.take_step(edit self, step: Step) {
 }
 
 test "the queue agrees with a plain list" (steps: List<Step>) {
-  var trial = Trial { now: Clock.monotonic() }
+  var trial = Trial()
   for step in steps { trial.take_step(step) }
 }
 
 // Generated lists are short, and seldom get as far as several keys that are parked and woken.
 test "it still agrees over a long history" (seed: u8) {
-  var trial = Trial { now: Clock.monotonic() }, rng = random.new(seed)
-  for _ in 0..300 {
+  var trial = Trial(), rng = random.new(seed)
+  for _ in 0..400 {
     pick = u8(rng.below(256))
-    trial.take_step(match rng.below(12) {
+    trial.take_step(match rng.below(16) {
       0 | 1 => :mark(Name.all[rng.below(4)])
       2 => :report(Event.all[rng.below(3)])
       3..=5 => :next
@@ -188,6 +224,7 @@ test "it still agrees over a long history" (seed: u8) {
       7 => :later(pick, rng.below(5) - 1)
       8 | 9 => :park(pick, List.filled_by(rng.below(4), _ => Event.all[rng.below(3)]))
       10 => :finish_again(pick)
+      11..=13 => :failed(pick, List.filled_by(rng.below(4), _ => Event.all[rng.below(3)]))
       else => :wait(rng.below(5) - 1)
     })
   }

@@ -1,0 +1,139 @@
+// Keys that fail, in a queue that's told the time.
+import ../workqueue { Backoff, Queue, Reason, Run }
+
+type Jobs = Queue<Text, Text>
+
+fn at(time: Duration) -> MonotonicTime { MonotonicTime.distant_past() + 1h + time }
+
+// Starts a run of the key that's at the front of the line.
+fn next(edit queue: Jobs, time: Duration) -> Run<Text, Text> {
+  queue.next(at(time)) else panic("a key should be ready")
+}
+
+// Runs the key that's at the front of the line, which fails at once.
+fn fail_next(edit queue: Jobs, time: Duration, kinds: [Text] = []) {
+  queue.finish(next(edit queue, time), :failed("timeout", kinds), at(time))
+}
+
+// Runs every ready key to its end, and returns them in order.
+fn drain(edit queue: Jobs, time: Duration) -> List<(Text, Reason<Text>)> {
+  var seen = List<(Text, Reason<Text>)>()
+  while queue.next(at(time)) is some(run) {
+    seen.push((run.key, run.reason))
+    queue.finish(run, :done, at(time))
+  }
+
+  seen
+}
+
+fn marked(keys: [Str]) -> Jobs {
+  var queue = Jobs.new()
+  for key in keys { queue.mark(key, at(0s)) }
+  queue
+}
+
+test "a key that always fails waits twice as long each time, up to the longest wait" {
+  var queue = Jobs.new(backoff: Backoff(first: 1s, longest: 5s))
+  var runs = List<(Duration, Int)>(), time = 0s
+  queue.mark("a", at(0s))
+  for _ in 0..10_000 {
+    time = (queue.next_due() else panic("the key should be due")) - at(0s)
+    expect queue.next(at(time - 1us)) is none
+    run = next(edit queue, time)
+    runs.push((time, run.failure_count))
+    queue.finish(run, :failed("timeout", []), at(time))
+  }
+
+  expect runs[..6] == [(0s, 0), (1s, 1), (3s, 2), (7s, 3), (12s, 4), (17s, 5)]
+  expect queue.next_due() == at(time + 5s)
+  expect next(edit queue, time + 5s).failure_count == 10_000
+}
+
+test "the wait counts from the end of the run" {
+  var queue = marked(["a"])
+  queue.finish(next(edit queue, 0s), :failed("timeout", []), at(30s))
+  expect queue.next_due() == at(31s)
+}
+
+test "marks don't shorten the wait, and the retry is their one more run" {
+  var queue = marked(["a"])
+  run = next(edit queue, 0s)
+  queue.mark("a", at(0s))
+  queue.finish(run, :failed("timeout", []), at(0s))
+  queue.mark("a", at(500ms))
+  expect queue.next(at(500ms)) is none
+  expect queue.next_due() == at(1s)
+
+  retry = next(edit queue, 1s)
+  queue.finish(retry, :done, at(1s))
+  expect queue.explain("a", at(1s)) == :idle
+  expect queue.next_due() is none
+}
+
+test "any other answer clears the failures, even if a mark overrides it" {
+  var queue = marked(["a"])
+  for time in [0s, 1s] { fail_next(edit queue, time) }
+  third = next(edit queue, 3s)
+  queue.mark("a", at(3s))
+  queue.finish(third, each(:done, :later(1h), :park(["db up"])), at(3s))
+
+  fourth = next(edit queue, 3s)
+  expect (third.failure_count, fourth.failure_count) == (2, 0)
+  queue.finish(fourth, :failed("timeout", []), at(3s))
+  expect queue.next_due() == at(4s)
+}
+
+test "a kind that the failure named ends the wait, and the count stays" {
+  var queue = marked(["a"])
+  fail_next(edit queue, 0s, ["db up"])
+  queue.report("disk freed", at(200ms))
+  expect queue.next_due() == at(1s)
+  queue.report("db up", at(400ms))
+  second = next(edit queue, 400ms)
+  expect second.reason == :event("db up")
+
+  is_reported_during_run = each(false, true)
+  if is_reported_during_run { queue.report("db up", at(400ms)) }
+  if each(false, true) { queue.mark("a", at(400ms)) }
+  queue.finish(second, :failed("timeout", ["db up"]), at(400ms))
+  if is_reported_during_run {
+    third = next(edit queue, 400ms)
+    expect third.reason == :event_during_run("db up") and third.failure_count == 2
+  } else {
+    expect queue.next(at(1s)) is none
+    expect queue.next_due() == at(2.4s)
+  }
+}
+
+test "only the latest failure's kinds end its wait" {
+  var queue = marked(["a"])
+  fail_next(edit queue, 0s, ["db up", "disk freed"])
+  if each(false, true) { queue.report("disk freed", at(500ms)) }
+  fail_next(edit queue, 1s)
+  queue.report("db up", at(2s))
+  expect queue.next_due() == at(3s)
+}
+
+test "one report wakes parked and failed keys in the order that they began to wait" {
+  var queue = marked(["a"])
+  fail_next(edit queue, 0s)
+  for key in ["b", "c", "ready"] { queue.mark(key, at(1s)) }
+  fail_next(edit queue, 1s, ["db up"])  // "a" is due at 3 s, which is after "c".
+  queue.finish(next(edit queue, 1s), :park(["db up"]), at(1s))
+  fail_next(edit queue, 1s, ["db up"])
+  queue.report("db up", at(1s))
+  expect drain(edit queue, 1s).map(entry => entry.0) == ["ready", "a", "b", "c"]
+  expect queue.next_due() is none
+}
+
+test "a key whose wait has ended keeps its place and its reason" {
+  var queue = marked(["a"])
+  fail_next(edit queue, 0s, ["db up"])
+  queue.mark("b", at(500ms))
+  (c_marked_at, time) = each((1.5s, 2s), (1s, 1s))
+  queue.mark("c", at(c_marked_at))
+  queue.report("db up", at(time))
+  queue.mark("a", at(time))
+  expect drain(edit queue, time) == [("b", :marked), ("a", :backoff_ended), ("c", :marked)]
+  expect queue.explain_all(at(time)).is_empty()
+}
