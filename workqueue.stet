@@ -91,7 +91,18 @@ pub fn Queue.mark(edit self, take key: K, now: MonotonicTime) {
   claim every other: K { other == key or @keeps(old self, other) }
   claim @runs.next_id == old @runs.next_id
 
-  if @runs.mark(key) or @line.is_due(key, now) or @is_backing_off(key, now) { return }
+  if @runs.mark(key, is_retry: false) or @line.is_due(key, now) or @is_backing_off(key, now) {
+    return
+  }
+
+  @parking.remove(key)
+  @line.put(key, now, :marked)
+}
+
+// Marks a key, and also ends its wait after a failure, for someone who has mended the cause. A key
+// that's running is ready when that run ends, even if it fails. Its count of failures stays.
+pub fn Queue.retry_now(edit self, take key: K, now: MonotonicTime) {
+  if @runs.mark(key, is_retry: true) or @line.is_due(key, now) { return }
   @parking.remove(key)
   @line.put(key, now, :marked)
 }
@@ -212,7 +223,9 @@ pub fn Queue.finish(edit self, run: Run<K, Kind>, take outcome: Outcome<Kind>, n
     :failed(message, kinds) => {
       count = @failure_count(run.key) + 1
       @failures.put(run.key, Failures { count, message })
-      if kinds.first_where(kind => @runs.has_heard(run.key, kind)) is some(kind) {
+      if hold.is_retried {
+        @line.put(run.key, now, :marked_during_run)
+      } else if kinds.first_where(kind => @runs.has_heard(run.key, kind)) is some(kind) {
         @line.put(run.key, now, :event_during_run(kind))
       } else {
         @line.put(run.key, now + @backoff.wait_after(count), :backoff_ended)

@@ -4,8 +4,15 @@
 // there are. Reports are numbered, since their times could tie with a run's.
 import sorted
 
-// The run hears the report that's numbered `first_report`, and all those after it.
-pub data Hold { id: Int, since: MonotonicTime, first_report: Int, is_marked: Bool }
+// The run hears the report that's numbered `first_report`, and all those after it. `is_retried`
+// says that one of its marks was a retry, which also skips the wait if the run fails.
+pub data Hold {
+  id: Int,
+  since: MonotonicTime,
+  first_report: Int,
+  is_marked: Bool,
+  is_retried: Bool,
+}
 
 pub type Runs<K: Key + Copy + Owned, Kind: Key + Copy + Owned> {
   pub readonly holds: Map<K, Hold>,
@@ -54,12 +61,19 @@ pub fn Runs.begin(edit self, take key: K, now: MonotonicTime) -> Int {
 
   id = @next_id
   @next_id += 1
-  @holds.put(key, Hold { id, since: now, first_report: @next_report, is_marked: false })
+  @holds.put(key, Hold {
+    id,
+    since: now,
+    first_report: @next_report,
+    is_marked: false,
+    is_retried: false,
+  })
+
   id
 }
 
 // Notes a mark on the key's run, or returns false if the key isn't running.
-pub fn Runs.mark(edit self, key: K) -> Bool {
+pub fn Runs.mark(edit self, key: K, is_retry: Bool) -> Bool {
   claim result == (old @holds).has(key) and @next_id == old @next_id
   claim if result {
     @holds.get(key) == Hold { ..(old @holds)[key], is_marked: true }
@@ -72,6 +86,7 @@ pub fn Runs.mark(edit self, key: K) -> Bool {
 
   edit hold = @holds.get(key) else return false
   hold.is_marked = true
+  if is_retry { hold.is_retried = true }
   true
 }
 

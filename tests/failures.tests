@@ -134,6 +134,42 @@ test "a key whose wait has ended keeps its place and its reason" {
   queue.mark("c", at(c_marked_at))
   queue.report("db up", at(time))
   queue.mark("a", at(time))
+  queue.retry_now("a", at(time))
   expect drain(edit queue, time) == [("b", :marked), ("a", :backoff_ended), ("c", :marked)]
   expect queue.explain_all(at(time)).is_empty()
+}
+
+test "retry now ends one wait, even from during the run that fails, and the count stays" {
+  var queue = marked(["a"])
+  for time in [0s, 1s] { fail_next(edit queue, time) }
+  queue.retry_now("a", at(1.5s))
+  third = next(edit queue, 1.5s)
+  expect third.reason == :marked and third.failure_count == 2
+
+  for _ in 0..2 { queue.retry_now("a", at(1.5s)) }
+  if each(false, true) { queue.mark("a", at(1.5s)) }
+  if each(false, true) { queue.report("db up", at(1.5s)) }
+  queue.finish(third, :failed("timeout", ["db up"]), at(2s))
+  fourth = next(edit queue, 2s)
+  expect fourth.reason == :marked_during_run and fourth.failure_count == 3
+
+  queue.finish(fourth, :failed("timeout", []), at(2s))
+  expect queue.next_due() == at(10s)
+}
+
+test "where nothing fails, retry now is just a mark" {
+  var queue = marked(["parked", "delayed", "running", "ready"])
+  queue.finish(next(edit queue, 0s), :park(["db up"]), at(0s))
+  queue.finish(next(edit queue, 0s), :later(1h), at(0s))
+  run = next(edit queue, 0s)
+  var twin = copy queue
+  for key in ["idle", "parked", "delayed", "running", "ready"] {
+    queue.retry_now(key, at(1s))
+    twin.mark(key, at(1s))
+    expect queue.explain_all(at(1s)) == twin.explain_all(at(1s))
+  }
+
+  queue.finish(run, :done, at(2s))
+  twin.finish(run, :done, at(2s))
+  expect drain(edit queue, 2s) == drain(edit twin, 2s)
 }

@@ -19,6 +19,7 @@ type Place =
 type Model {
   rows: List<(Name, Place)> = [],
   errors: List<(Name, Text)> = [],  // Every failure since its key last gave another answer.
+  retried: Set<Name> = Set(),  // The keys that were retried now since they were last given out.
 }
 
 // The waits after one failure, two, and any more.
@@ -45,6 +46,12 @@ fn Model.mark(edit self, name: Name, now: MonotonicTime) {
   }
 
   @move(name, :due(now, :marked))
+}
+
+fn Model.retry_now(edit self, name: Name, now: MonotonicTime) {
+  @mark(name, now)
+  @retried.add(name)
+  if @place(name) is some(:retry_at(time, _)) and time > now { @move(name, :due(now, :marked)) }
 }
 
 fn Model.report(edit self, event: Event, now: MonotonicTime) {
@@ -82,6 +89,7 @@ fn Model.next(edit self, now: MonotonicTime) -> (Name, Reason<Event>)? {
   (name, time, reason) = try line.first()
   if time > now { return none }
   @move(name, :held(now, false, Set()))
+  @retried.swap_remove(name)
   (name, reason)
 }
 
@@ -96,6 +104,7 @@ fn Model.finish(edit self, name: Name, outcome: Outcome<Event>, now: MonotonicTi
     :failed(message, kinds) => {
       wait = waits[min(@failure_count(name), 2)]
       @errors.push((name, message))
+      if @retried.has(name) { return @move(name, :due(now, :marked_during_run)) }
       seen = kinds.filter(kind => events.has(kind))
       if not seen.is_empty() { return @move(name, :due(now, :event_during_run(seen[0]))) }
       @move(name, :retry_at(now + wait, kinds))
@@ -140,6 +149,7 @@ fn Model.explain_all(self, now: MonotonicTime) -> List<(Name, Status<Event>)> {
 // A u8 picks one of the runs that are in progress, or for `finish_again`, that have ended.
 type Step =
   | mark(Name)
+  | retry_now(Name)
   | report(Event)
   | next
   | done(u8)
@@ -174,6 +184,10 @@ fn Trial.take_step(edit self, step: Step) {
     :mark(name) => {
       @queue.mark(name, @now)
       @model.mark(name, @now)
+    }
+    :retry_now(name) => {
+      @queue.retry_now(name, @now)
+      @model.retry_now(name, @now)
     }
     :report(event) => {
       @queue.report(event, @now)
@@ -216,7 +230,7 @@ test "it still agrees over a long history" (seed: u8) {
   var trial = Trial(), rng = random.new(seed)
   for _ in 0..400 {
     pick = u8(rng.below(256))
-    trial.take_step(match rng.below(16) {
+    trial.take_step(match rng.below(17) {
       0 | 1 => :mark(Name.all[rng.below(4)])
       2 => :report(Event.all[rng.below(3)])
       3..=5 => :next
@@ -225,6 +239,7 @@ test "it still agrees over a long history" (seed: u8) {
       8 | 9 => :park(pick, List.filled_by(rng.below(4), _ => Event.all[rng.below(3)]))
       10 => :finish_again(pick)
       11..=13 => :failed(pick, List.filled_by(rng.below(4), _ => Event.all[rng.below(3)]))
+      14 => :retry_now(Name.all[rng.below(4)])
       else => :wait(rng.below(5) - 1)
     })
   }
