@@ -267,15 +267,21 @@ pub fn Queue.explain(self, key: K, now: MonotonicTime) -> Status<Kind> {
       and running.is_marked == @was_marked_during_run(key)
       and every kind: Kind { running.events.has(kind) == @heard_during_run(key, kind) }
     :delayed(delayed) => @due(key) == now + delayed.left and not @is_ready(key, now)
+    :backing_off(wait) => @is_backing_off(key, now) and @due(key) == now + wait.left
     :parked(parked) => @is_parked(key)
       and every kind: Kind { parked.kinds.has(kind) == @is_parked_on(key, kind) }
   }
 
   if @runs.holds.get(key) is some(hold) {
     events = @runs.events_heard(hold)
-    :running(Running { elapsed: now - hold.since, is_marked: hold.is_marked, events })
+    :running(Running {
+      elapsed: now - hold.since,
+      is_marked: hold.is_marked,
+      events,
+      failures: @failures.get(key),
+    })
   } else if @line.places.get(key) is some(place) {
-    status_in_line(place, @line.count_ahead(place), now)
+    @status_in_line(key, place, @line.count_ahead(place), now)
   } else if @parking.spots.get(key) is some(spot) {
     :parked(Parked { kinds: spot.kinds, waited: now - spot.since })
   } else {
@@ -283,12 +289,13 @@ pub fn Queue.explain(self, key: K, now: MonotonicTime) -> Status<Kind> {
   }
 }
 
-// Explains every key that isn't idle. The running keys come first, oldest first, then the ready and
-// the delayed ones in the order that they'll run, and then the parked ones, oldest first.
+// Explains every key that isn't idle. The running keys come first, oldest first, then those that
+// are ready, delayed or backing off in the order that they'll run, and then the parked ones, oldest
+// first.
 pub fn Queue.explain_all(self, now: MonotonicTime) -> List<(K, Status<Kind>)> {
   var all = @runs.keys().map(key => (key, @explain(key, now)))
   for ahead, key in @line.keys() {
-    all.push((key, status_in_line(@line.places[key], ahead, now)))
+    all.push((key, @status_in_line(key, @line.places[key], ahead, now)))
   }
 
   for key in @parking.keys() {
@@ -304,11 +311,24 @@ internal fn Queue.is_backing_off(self, key: K, now: MonotonicTime) -> Bool {
   @line.places.get(key) is some(place) and place.note is :backoff_ended and place.due > now
 }
 
-fn status_in_line<Kind: Key + Copy + Owned>(
+fn Queue.status_in_line(
+  self,
+  key: K,
   place: Place<Reason<Kind>>,
   ahead: Int,
   now: MonotonicTime,
 ) -> Status<Kind> {
-  if place.due > now { return :delayed(Delayed { left: place.due - now }) }
-  :ready(Ready { reason: place.note, waited: now - place.due, ahead })
+  failures = @failures.get(key)
+  if place.due <= now {
+    :ready(Ready { reason: place.note, waited: now - place.due, ahead, failures })
+  } else if place.note is :backoff_ended {
+    :backing_off(BackingOff {
+      left: place.due - now,
+      failures: failures else panic("a key that's backing off has failed"),
+      // The spot is only gone if a report with a later time found that the wait was over.
+      kinds: if @parking.spots.get(key) is some(spot) { spot.kinds } else { [] },
+    })
+  } else {
+    :delayed(Delayed { left: place.due - now })
+  }
 }

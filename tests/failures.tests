@@ -1,5 +1,5 @@
 // Keys that fail, in a queue that's told the time.
-import ../workqueue { Backoff, Queue, Reason, Run }
+import ../workqueue { BackingOff, Backoff, Failures, Queue, Reason, Run }
 
 type Jobs = Queue<Text, Text>
 
@@ -63,8 +63,12 @@ test "marks don't shorten the wait, and the retry is their one more run" {
   queue.mark("a", at(500ms))
   expect queue.next(at(500ms)) is none
   expect queue.next_due() == at(1s)
+  failures = Failures { count: 1, message: "timeout" }
+  expect queue.explain("a", at(500ms))
+    == :backing_off(BackingOff { left: 500ms, failures, kinds: [] })
 
   retry = next(edit queue, 1s)
+  expect queue.explain("a", at(1s)) is :running(running) and running.failures == failures
   queue.finish(retry, :done, at(1s))
   expect queue.explain("a", at(1s)) == :idle
   expect queue.next_due() is none
@@ -173,3 +177,34 @@ test "where nothing fails, retry now is just a mark" {
   twin.finish(run, :done, at(2s))
   expect drain(edit queue, 2s) == drain(edit twin, 2s)
 }
+
+test "failures are explained in words, and their waits are listed among the delays" {
+  var queue = marked(["running", "ready", "twice"])
+  for _ in 0..3 { fail_next(edit queue, 0s) }
+  _ = next(edit queue, 1s)
+  ready = next(edit queue, 1s)
+  queue.finish(next(edit queue, 1s), :failed("disk full", ["disk freed", "moved"]), at(1s))
+  for key in ["parked", "late", "soon", "once"] { queue.mark(key, at(1s)) }
+  queue.finish(next(edit queue, 1s), :park(["disk freed"]), at(1s))
+  for delay in [5s, 1.5s] { queue.finish(next(edit queue, 1s), :later(delay), at(1s)) }
+  fail_next(edit queue, 1s)
+  queue.retry_now("ready", at(1s))
+  queue.finish(ready, :failed("refused", ["db up"]), at(1s))
+
+  all = queue.explain_all(at(1s))
+  expect all.map(((key, status)) => "{key}: {status}") == [
+    `running: running for 0s; 1 failure, most recently "timeout"`,
+    "ready: ready for 0s with 0 keys ahead, because it was marked during its last run"
+      + `; 2 failures, most recently "refused"`,
+    `once: backing off for another 1s; 1 failure, most recently "timeout"`,
+    "soon: delayed for another 1.5s",
+    "twice: backing off for another 2s, or until disk freed or moved"
+      + `; 2 failures, most recently "disk full"`,
+    "late: delayed for another 5s",
+    "parked: parked for 0s, until disk freed",
+  ]
+
+  for (key, status) in all { expect queue.explain(key, at(1s)) == status }
+}
+
+expect "{Reason<Text>.backoff_ended}" == "its wait after a failure ended"

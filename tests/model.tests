@@ -2,7 +2,8 @@
 // no tickets, and each run keeps its own set of events.
 import random
 import ../workqueue {
-  Backoff, Delayed, NotRunning, Outcome, Parked, Queue, Ready, Reason, Run, Running, Status,
+  BackingOff, Backoff, Delayed, Failures, NotRunning, Outcome, Parked, Queue, Ready, Reason, Run,
+  Running, Status,
 }
 
 type Name = a | b | c | d
@@ -26,6 +27,11 @@ type Model {
 const waits: List<Duration> = [1s, 2s, 3s]
 
 fn Model.failure_count(self, name: Name) -> Int { @errors.count(error => error.0 == name) }
+
+fn Model.failures(self, name: Name) -> Failures? {
+  last = try @errors.last_where(error => error.0 == name)
+  Failures { count: @failure_count(name), message: last.1 }
+}
 
 fn Model.place(self, name: Name) -> Place? { (try @rows.first_where(row => row.0 == name)).1 }
 
@@ -73,7 +79,7 @@ fn Model.report(edit self, event: Event, now: MonotonicTime) {
   }
 }
 
-// The ready and the delayed keys, in the order that they'll run.
+// The keys that are ready, delayed or backing off, in the order that they'll run.
 fn Model.line(self) -> List<(Name, MonotonicTime, Reason<Event>)> {
   var line = List<(Name, MonotonicTime, Reason<Event>)>()
   for (name, place) in @rows {
@@ -125,13 +131,18 @@ fn Model.explain_all(self, now: MonotonicTime) -> List<(Name, Status<Event>)> {
   var all = List<(Name, Status<Event>)>()
   for (name, place) in @rows {
     if place is :held(since, is_marked, events) {
-      all.push((name, :running(Running { elapsed: now - since, is_marked, events })))
+      failures = @failures(name)
+      all.push((name, :running(Running { elapsed: now - since, is_marked, events, failures })))
     }
   }
 
   for ahead, (name, time, reason) in @line() {
     if time <= now {
-      all.push((name, :ready(Ready { reason, waited: now - time, ahead })))
+      failures = @failures(name)
+      all.push((name, :ready(Ready { reason, waited: now - time, ahead, failures })))
+    } else if @place(name) is some(:retry_at(_, kinds)) {
+      failures = @failures(name) else panic("only a failed key is retried")
+      all.push((name, :backing_off(BackingOff { left: time - now, failures, kinds })))
     } else {
       all.push((name, :delayed(Delayed { left: time - now })))
     }
