@@ -11,7 +11,7 @@ pub module
 
 import semaphore { Semaphore }
 import tasks
-import ./workqueue { Outcome, Queue, Run, Status }
+import ./workqueue { Backoff, Outcome, Queue, Run, Status, default_backoff }
 
 // Its methods are a Queue's, and read the clock themselves.
 pub port type SharedQueue<K: Key + Copy + Owned, Kind: Key + Copy + Owned> {
@@ -42,9 +42,10 @@ pub type WorkerCount = Int where it >= 1
 // A run that a panic or a limit stops is taken to have answered `:later(retry_after_panic)`.
 pub fn new<K: Key + Copy + Owned, Kind: Key + Copy + Owned>(
   retry_after_panic: Duration = 10s,
+  backoff: Backoff = default_backoff,
 ) -> SharedQueue<K, Kind> uses tasks {
   SharedQueue {
-    queue: Queue.new(),
+    queue: Queue.new(backoff: backoff),
     changed: tasks.Notify.new(),
     is_closed: false,
     holders: Map(),
@@ -57,6 +58,11 @@ pub fn new<K: Key + Copy + Owned, Kind: Key + Copy + Owned>(
 
 pub fn SharedQueue.mark(edit self, take key: K) uses Clock, tasks {
   @queue.mark(key, Clock.monotonic())
+  @changed.wake_all()
+}
+
+pub fn SharedQueue.retry_now(edit self, take key: K) uses Clock, tasks {
+  @queue.retry_now(key, Clock.monotonic())
   @changed.wake_all()
 }
 
@@ -100,14 +106,14 @@ pub fn serve<K: Key + Copy + Owned, Kind: Key + Copy + Owned>(
     () => wait_for_run(queue),
     run => {
       // After a panic, an isolated call waits for the run's cleanups before it fails.
-      outcome = semaphore.with_permit_from(
+      ending: Ending<Kind> = semaphore.with_permit_from(
         request => queue.handle_permit(run.id, request),
-        () => tasks.isolated(() => work(run)) catch _ { :later(queue.retry_delay()) },
+        () => :answered(tasks.isolated(() => work(run)) catch _ { :later(queue.retry_delay()) }),
       ) catch tasks.CancelReason(_) {
-        :later(0s)
+        :cut_short
       }
 
-      queue.finish(run, if tasks.is_canceled() { :later(0s) } else { outcome })
+      queue.finish(run, if tasks.is_canceled() { :cut_short } else { ending })
     },
   )
 
@@ -116,9 +122,9 @@ pub fn serve<K: Key + Copy + Owned, Kind: Key + Copy + Owned>(
   relay.cancel()
 }
 
-// Waits until no key is running, ready or delayed, so that only a mark or an event could cause
-// another run. Returns false if the time runs out, the task is canceled, or the queue is closed
-// with work that will never start.
+// Waits until no key is running, ready, delayed or backing off, so that only a mark or an event
+// could cause another run. Returns false if the time runs out, the task is canceled, or the queue
+// is closed with work that will never start.
 pub fn wait_until_settled<K: Key + Copy + Owned, Kind: Key + Copy + Owned>(
   queue: port SharedQueue<K, Kind>,
   timeout: Duration = forever,
@@ -165,6 +171,9 @@ internal type Offer<K: Copy + Owned, Kind: Copy + Owned> =
   | wait(Duration)
   | closed
 
+// A run is cut short if it's canceled, or if its whole pool is stopped.
+internal type Ending<Kind: Copy + Owned> = answered(Outcome<Kind>) | cut_short
+
 internal type Progress = busy | settled | closed_with_work_left
 
 internal fn SharedQueue.progress(edit self) -> Progress uses Clock, tasks {
@@ -210,11 +219,11 @@ internal fn SharedQueue.handle_permit(
   holder.in_use.handle(request)
 }
 
-internal fn SharedQueue.finish(edit self, run: Run<K, Kind>, take outcome: Outcome<Kind>)
+internal fn SharedQueue.finish(edit self, run: Run<K, Kind>, take ending: Ending<Kind>)
     uses Clock, tasks {
   holder = @holders.swap_remove(run.id) else panic("a run in progress has a holder")
   holder.end_wake.cancel()
-  @end_run(run, outcome)
+  @end_run(run, ending)
 }
 
 // Takes back the keys of pools that were stopped. Such a run keeps its key, even against a mark,
@@ -241,10 +250,19 @@ internal fn SharedQueue.finish_stopped_runs(edit self) uses Clock, tasks {
 }
 
 fn SharedQueue.finish_once_cleaned_up(edit self, take holder: Holder<K, Kind>) {
-  if holder.in_use.is_idle() { @end_run(holder.run, :later(0s)) } else { @cleaning_up.push(holder) }
+  if holder.in_use.is_idle() { @end_run(holder.run, :cut_short) } else { @cleaning_up.push(holder) }
 }
 
-fn SharedQueue.end_run(edit self, run: Run<K, Kind>, take outcome: Outcome<Kind>) {
-  @queue.finish(run, outcome, Clock.monotonic()) catch _ { panic("a pool finishes each run once") }
+fn SharedQueue.end_run(edit self, run: Run<K, Kind>, take ending: Ending<Kind>) {
+  now = Clock.monotonic()
+  {
+    match take ending {
+      :answered(outcome) => @queue.finish(run, outcome, now)
+      :cut_short => @queue.give_back(run, now)
+    }
+  } catch _ {
+    panic("a pool finishes each run once")
+  }
+
   @changed.wake_all()
 }

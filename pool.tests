@@ -1,5 +1,5 @@
 import sim
-import ./workqueue { Reason }
+import ./workqueue { BackingOff, Failures, Reason }
 
 type Event = disk | network
 
@@ -102,8 +102,8 @@ MarkAfterLook is Jobs {
     offer
   }
 
-  forward mark, report, explain, explain_all, close, progress, changed_key, retry_delay
-  forward handle_permit, finish, finish_stopped_runs
+  forward mark, retry_now, report, explain, explain_all, close, progress, changed_key
+  forward retry_delay, handle_permit, finish, finish_stopped_runs
 }
 
 test "a mark that comes just as a pool is going to sleep isn't missed" {
@@ -229,4 +229,65 @@ test "a closed queue is only waited for until its last run ends" {
     expect wait_until_settled(Jobs) == (keys.size == 1)
     expect Clock.monotonic() - began == 1s
   })
+}
+
+test "a pool that's asleep wakes when a failed key's wait ends, by its time, an event or a retry" {
+  with Jobs = new<Text, Event>(backoff: Backoff(first: 2s, longest: 5s)) {
+    with_pool(
+      2,
+      run => if run.failure_count < 4 { :failed("timeout", [:network]) } else { :done },
+      () => {
+        Jobs.mark("a")
+        pause(3s)
+        Jobs.report(:network)
+        pause(1s)
+        Jobs.retry_now("a")
+        pause(1s)
+        Jobs.mark("a")
+      },
+    )
+  }
+
+  expect Runs.entries() == [
+    ("a", :marked, 0),
+    ("a", :backoff_ended, 2000),
+    ("a", :event(:network), 3000),
+    ("a", :marked, 4000),
+    ("a", :backoff_ended, 9000),
+  ]
+}
+
+test "a run that's canceled, or whose pool is stopped, leaves its key's failures as they were" {
+  sim.set_max_delay(0ms)
+  sim.allow_panics(1)
+  Jobs.mark("a")
+  _ = tasks.within(2s, () => serve(Jobs, 1, run => {
+    :failed(if run.failure_count == 0 { "refused" } else { "timeout" }, [])
+  }))
+
+  pause(1s)
+  third_run = each("done", "failed", "panic", "stopped pool")
+  if third_run == "stopped pool" {
+    serve_until_stopped()
+    expect Jobs.explain("a") is :running(_)
+    pause(10s)
+  } else {
+    _ = tasks.within(100ms, () => serve(Jobs, 1, _ => {
+      pause(1s)
+      if third_run == "panic" { panic("a bug") }
+      if third_run == "done" { :done } else { :failed("canceled", []) }
+    }))
+  }
+
+  :ready(ready) = Jobs.explain("a") else panic("the key should be ready")
+  expect ready.reason == :delay_ended
+  expect ready.failures == Failures { count: 2, message: "timeout" }
+
+  serve(Jobs, 1, run => {
+    Jobs.close()
+    :failed("told of {run.failure_count}", [])
+  })
+
+  failures = Failures { count: 3, message: "told of 2" }
+  expect Jobs.explain("a") == :backing_off(BackingOff { left: 4s, failures, kinds: [] })
 }

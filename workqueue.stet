@@ -215,9 +215,7 @@ pub fn Queue.finish(edit self, run: Run<K, Kind>, take outcome: Outcome<Kind>, n
   claim every other: K { other == run.key or @keeps(old self, other) }
   claim @runs.next_id == old @runs.next_id
 
-  hold = @runs.holds.get(run.key) else fail NotRunning {}
-  if run.queue_id != @id or run.id != hold.id or run.began != hold.since { fail NotRunning {} }
-
+  hold = @hold_of(run)
   if outcome is not :failed(_, _) { @failures.swap_remove(run.key) }
   match outcome {
     :failed(message, kinds) => {
@@ -242,6 +240,20 @@ pub fn Queue.finish(edit self, run: Run<K, Kind>, take outcome: Outcome<Kind>, n
   }
 
   @runs.end(run.key)
+}
+
+// Ends a run that was cut short, and so says nothing about its key. The key joins the back of the
+// line, and its failures stay as they were.
+internal fn Queue.give_back(edit self, run: Run<K, Kind>, now: MonotonicTime) fails NotRunning {
+  hold = @hold_of(run)
+  @line.put(run.key, now, if hold.is_marked { :marked_during_run } else { :delay_ended })
+  @runs.end(run.key)
+}
+
+fn Queue.hold_of(self, run: Run<K, Kind>) -> Hold {
+  hold = @runs.holds.get(run.key) else fail NotRunning {}
+  if run.queue_id != @id or run.id != hold.id or run.began != hold.since { fail NotRunning {} }
+  hold
 }
 
 // Returns the earliest time at which `next` has a key, which is past if one is ready. It's none if
