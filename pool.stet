@@ -39,7 +39,8 @@ type Holder<K: Copy + Owned, Kind: Copy + Owned> {
 
 pub type WorkerCount = Int where it >= 1
 
-// A run that a panic or a limit stops is taken to have answered `:later(retry_after_panic)`.
+// A run that a panic or a limit stops is a failure with no kinds. Its key waits for its backoff or
+// for `retry_after_panic`, whichever is longer.
 pub fn new<K: Key + Copy + Owned, Kind: Key + Copy + Owned>(
   retry_after_panic: Duration = 10s,
   backoff: Backoff = default_backoff,
@@ -92,7 +93,7 @@ pub fn SharedQueue.close(edit self) uses tasks {
 // queue is closed or the task is canceled. Several pools can serve one queue.
 //
 // If the task is canceled during a run, `work` may have done only part of its job. So its answer is
-// set aside, and the key is ready again. A panic is logged, and ends only that run.
+// set aside, and the key is ready again. A panic is logged, and fails only that run.
 pub fn serve<K: Key + Copy + Owned, Kind: Key + Copy + Owned>(
   queue: port SharedQueue<K, Kind>,
   workers: WorkerCount,
@@ -108,7 +109,9 @@ pub fn serve<K: Key + Copy + Owned, Kind: Key + Copy + Owned>(
       // After a panic, an isolated call waits for the run's cleanups before it fails.
       ending: Ending<Kind> = semaphore.with_permit_from(
         request => queue.handle_permit(run.id, request),
-        () => :answered(tasks.isolated(() => work(run)) catch _ { :later(queue.retry_delay()) }),
+        () => Ending<Kind>.answered(tasks.isolated(() => work(run))) catch stop {
+          :crashed("{stop}")
+        },
       ) catch tasks.CancelReason(_) {
         :cut_short
       }
@@ -171,8 +174,9 @@ internal type Offer<K: Copy + Owned, Kind: Copy + Owned> =
   | wait(Duration)
   | closed
 
-// A run is cut short if it's canceled, or if its whole pool is stopped.
-internal type Ending<Kind: Copy + Owned> = answered(Outcome<Kind>) | cut_short
+// A run has crashed if a panic or a limit stopped just that run, and the text says which. It's cut
+// short if it's canceled, or if its whole pool is stopped.
+internal type Ending<Kind: Copy + Owned> = answered(Outcome<Kind>) | crashed(Text) | cut_short
 
 internal type Progress = busy | settled | closed_with_work_left
 
@@ -187,8 +191,6 @@ internal fn SharedQueue.progress(edit self) -> Progress uses Clock, tasks {
 }
 
 internal fn SharedQueue.changed_key(self) -> tasks.Notify { @changed }
-
-internal fn SharedQueue.retry_delay(self) -> Duration { @retry_after_panic }
 
 internal fn SharedQueue.start(edit self) -> Offer<K, Kind> uses Clock, tasks {
   @finish_stopped_runs()
@@ -258,6 +260,7 @@ fn SharedQueue.end_run(edit self, run: Run<K, Kind>, take ending: Ending<Kind>) 
   {
     match take ending {
       :answered(outcome) => @queue.finish(run, outcome, now)
+      :crashed(message) => @queue.finish(run, :failed(message, []), now, @retry_after_panic)
       :cut_short => @queue.give_back(run, now)
     }
   } catch _ {

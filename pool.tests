@@ -103,7 +103,7 @@ MarkAfterLook is Jobs {
   }
 
   forward mark, retry_now, report, explain, explain_all, close, progress, changed_key
-  forward retry_delay, handle_permit, finish, finish_stopped_runs
+  forward handle_permit, finish, finish_stopped_runs
 }
 
 test "a mark that comes just as a pool is going to sleep isn't missed" {
@@ -140,24 +140,26 @@ test "a run that panics is tried again later, and the other keys go on" {
       Jobs.mark("bad")
       pause(1s)
       Jobs.mark("good")
-      expect "{Jobs.explain("bad")}" == "delayed for another 9s"
+      expect "{Jobs.explain("bad")}"
+        == `backing off for another 9s; 1 failure, most recently "the work panicked"`
     },
   )
 
   expect Runs.entries()
-    == [("bad", :marked, 0), ("good", :marked, 1000), ("bad", :delay_ended, 10_000)]
+    == [("bad", :marked, 0), ("good", :marked, 1000), ("bad", :backoff_ended, 10_000)]
 }
 
 unique type SlowToRelease {} cleanup pause(2s)
 
 test "a key whose run panics isn't run again until that run's cleanups have ended" {
   sim.allow_panics(1)
+  is_retried = each(false, true)
   with_pool(
     2,
     run => {
       if run.reason is not :marked { return :done }
       _resource = SlowToRelease {}
-      Jobs.mark(run.key)
+      if is_retried { Jobs.retry_now(run.key) } else { Jobs.mark(run.key) }
       panic("a bug")
     },
     () => {
@@ -167,7 +169,10 @@ test "a key whose run panics isn't run again until that run's cleanups have ende
     },
   )
 
-  expect Runs.entries() == [("a", :marked, 0), ("a", :marked_during_run, 2000)]
+  expect Runs.entries() == [
+    ("a", :marked, 0),
+    if is_retried { ("a", :marked_during_run, 2000) } else { ("a", :backoff_ended, 12_000) },
+  ]
 }
 
 test "if a whole pool is stopped, another takes over its keys once the retry delay has passed" {
@@ -290,4 +295,38 @@ test "a run that's canceled, or whose pool is stopped, leaves its key's failures
 
   failures = Failures { count: 3, message: "told of 2" }
   expect Jobs.explain("a") == :backing_off(BackingOff { left: 4s, failures, kinds: [] })
+}
+
+test "work that marks its own key and panics waits for the longer of the two delays" {
+  sim.allow_panics(8)
+  with_pool(
+    2,
+    run => {
+      Jobs.mark(run.key)
+      panic("a bug")
+    },
+    () => {
+      Jobs.mark("a")
+      expect not wait_until_settled(Jobs, timeout: 60s)
+      failures = Failures { count: 6, message: "the work panicked" }
+      expect Jobs.explain("a") == :backing_off(BackingOff { left: 28s, failures, kinds: [] })
+    },
+  )
+
+  expect Runs.entries().map(entry => entry.2 * 1ms) == [0s, 10s, 20s, 30s, 40s, 56s, 88s]
+}
+
+test "a run that a limit stops has failed, and its delay can be more than the longest wait" {
+  sim.set_max_delay(0ms)
+  sim.allow_panics(1)
+  with Jobs = new<Text, Event>(backoff: Backoff(first: 1s, longest: 5s)) {
+    Jobs.mark("a")
+    tasks.isolated(limits: tasks.Limits { memory: 16 << 20 }, () => serve(Jobs, 1, _ => {
+      Jobs.close()
+      :park(List.filled(1 << 26, Event.disk))
+    }))
+
+    failures = Failures { count: 1, message: "the work ran out of memory" }
+    expect Jobs.explain("a") == :backing_off(BackingOff { left: 10s, failures, kinds: [] })
+  }
 }

@@ -194,8 +194,15 @@ pub fn Queue.next(edit self, now: MonotonicTime) -> Run<K, Kind>? {
 // Ends a run that this queue started. If the key was marked during it, the key is ready again,
 // unless the run failed, since the worker may have decided its answer before the key changed. Every
 // answer but `failed` clears the key's failures.
-pub fn Queue.finish(edit self, run: Run<K, Kind>, take outcome: Outcome<Kind>, now: MonotonicTime)
-    fails NotRunning {
+//
+// If the run failed, its wait is at least `min_backoff`. A pool passes its delay after a panic.
+pub fn Queue.finish(
+  edit self,
+  run: Run<K, Kind>,
+  take outcome: Outcome<Kind>,
+  now: MonotonicTime,
+  min_backoff: Duration = 0s,
+) fails NotRunning {
   claim fails == not (old self).is_current(run)
   claim if fails { identical(self, old self) } else { @has_ended(run) and not @is_running(run.key) }
   claim if succeeds {
@@ -226,7 +233,7 @@ pub fn Queue.finish(edit self, run: Run<K, Kind>, take outcome: Outcome<Kind>, n
       } else if kinds.first_where(kind => @runs.has_heard(run.key, kind)) is some(kind) {
         @line.put(run.key, now, :event_during_run(kind))
       } else {
-        @line.put(run.key, now + @backoff.wait_after(count), :backoff_ended)
+        @line.put(run.key, now + max(@backoff.wait_after(count), min_backoff), :backoff_ended)
         @parking.add(run.key, kinds, now)
       }
     }
