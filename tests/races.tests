@@ -4,13 +4,24 @@ import cores
 import sim
 import tasks
 import ../pool
-import ../workqueue { Outcome, Run }
+import ../workqueue { Backoff, Outcome, Run }
 
 type Name = a | b | c
 type Gate = left | right
 
 locked port Jobs = pool.SharedQueue<Name, Gate>
-locked port World = Things { change, open, enter, leave, apply, is_up_to_date, overlaps }
+
+locked port World = Things {
+  change,
+  open,
+  enter,
+  leave,
+  apply,
+  is_up_to_date,
+  overlaps,
+  note_failure,
+  has_failed_twice,
+}
 
 // Each name has a version that's wanted and one that's applied. It's blocked until its gate opens.
 type Things {
@@ -19,6 +30,7 @@ type Things {
   open_gates: Set<Gate> = Set(),
   in_hand: Set<Name> = Set(),
   overlap_count: Int = 0,
+  failure_counts: Map<Name, Int> = Map(),
 }
 
 fn gate_of(name: Name) -> Gate {
@@ -43,6 +55,10 @@ fn Things.is_up_to_date(self) -> Bool { @applied == @wanted }
 
 fn Things.overlaps(self) -> Int { @overlap_count }
 
+fn Things.note_failure(edit self, name: Name) { @failure_counts.increment(name) }
+
+fn Things.has_failed_twice(self) -> Bool { @failure_counts.any((_, count) => count > 1) }
+
 with Jobs = pool.new<Name, Gate>(retry_after_panic: 0s), World = Things {}
 
 fn dawdle() { _ = tasks.sleep(Sim.below(3) * 1ms) }
@@ -61,8 +77,10 @@ fn reconcile(run: Run<Name, Gate>) -> Outcome<Gate> {
   _in_hand = InHand { name: run.key }
   dawdle()
   match version {
+    none if run.failure_count < 2 and Sim.below(2) == 0 => :failed("shut", [gate_of(run.key)])
     none => :park([gate_of(run.key)])
     some(_) if run.reason is :marked and Sim.below(3) == 0 => :later(2ms)
+    some(_) if run.failure_count < 2 and Sim.below(3) == 0 => :failed("timeout", [])
     some(seen) => {
       World.apply(run.key, seen)
       :done
@@ -150,4 +168,61 @@ test "every change is applied though pools are stopped, in any order of cores" {
   sim.allow_panics(4)
   simulate(only: [], () => cores.each(4, play_role_among_stops))
   expect_converged()
+}
+
+// Fails while its gate is shut, and marks its own key as if it had written down the error. Only the
+// left gate has an event.
+fn fail_while_shut(run: Run<Name, Gate>) -> Outcome<Gate> {
+  version = World.enter(run.key)
+  _in_hand = InHand { name: run.key }
+  dawdle()
+  if version is some(seen) {
+    World.apply(run.key, seen)
+    return :done
+  }
+
+  World.note_failure(run.key)
+  Jobs.mark(run.key)
+  :failed("shut", if gate_of(run.key) is :left { [:left] } else { [] })
+}
+
+fn mend_and_close() {
+  _ = tasks.all(
+    change_things,
+    change_things,
+    () => open_gate(:left),
+    () => {
+      for _ in 0..Sim.below(4) { dawdle() }
+      World.open(:right)
+      for name in [Name.b, Name.c] {
+        World.change(name)
+        Jobs.retry_now(name)
+      }
+    },
+  )
+
+  expect pool.wait_until_settled(Jobs, timeout: 1h)
+  Jobs.close()
+}
+
+fn play_role_among_failures(role: Int) {
+  if role == 0 { mend_and_close() } else { pool.serve(Jobs, 2, fail_while_shut) }
+}
+
+// No wait ends by itself in time. So a missed event or retry would keep the queue from settling,
+// and a key could only fail twice if a mark had ended its wait.
+test "a failed key waits for its event or its retry and misses neither, in any order" {
+  uses_cores = each(false, true)
+  with Jobs = pool.new<Name, Gate>(backoff: Backoff(first: 24h, longest: 24h)) {
+    simulate(only: [], () => {
+      if uses_cores {
+        cores.each(3, play_role_among_failures)
+      } else {
+        tasks.each_index(3, play_role_among_failures)
+      }
+    })
+
+    expect_converged()
+    expect not World.has_failed_twice()
+  }
 }
