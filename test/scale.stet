@@ -70,6 +70,41 @@ fn plain_queue() {
   check(queue.explain_all(later).is_empty())
 }
 
+fn failing_queue() {
+  now = Clock.monotonic()
+  later = now + 1h
+  var queue = Queue<Int, Event>.new()
+  for key in 0..key_count { queue.mark(key, now) }
+  timed("run and fail", () => {
+    check(drain(edit queue, now, key => :failed("timeout", [:everyone, :only(key)])) == key_count)
+  })
+
+  timed("mark in vain", () => for key in 0..key_count { queue.mark(key, now) })
+  timed("explain all failures", () => {
+    check(queue.explain_all(now).count(entry => entry.1 is :backing_off(_)) == key_count)
+  })
+
+  timed("retry half", () => for key in 0..key_count by 2 { queue.retry_now(key, now) })
+  timed("cure the rest at once", () => queue.report(:everyone, now))
+  check(drain(edit queue, now, _ => :failed("timeout", [:everyone])) == key_count)
+
+  // Only the first of these may pay for the keys whose waits have ended.
+  timed("report after the waits", () => for _ in 0..key_count { queue.report(:everyone, later) })
+  timed("run and recover", () => check(drain(edit queue, later, _ => :done) == key_count))
+  check(queue.explain_all(later).is_empty())
+}
+
+fn one_key_that_always_fails() {
+  var now = Clock.monotonic(), queue = Queue<Int, Event>.new()
+  queue.mark(0, now)
+  for _ in 0..key_count {
+    check(drain(edit queue, now, _ => :failed("timeout", [])) == 1)
+    now += 5m
+  }
+
+  check(queue.next_due() == now)
+}
+
 // The run needs every one of these events, so no sweep can forget any.
 fn one_long_run() {
   now = Clock.monotonic()
@@ -147,6 +182,9 @@ fn every_call_in_a_crowd() {
     check(queue.explain(key, now) is :parked(_))
     queue.report(:only(key), now)
     check(queue.explain(key, now) is :ready(_))
+    finish(edit queue, start(edit queue, key, now), :failed("timeout", [:everyone]), now)
+    check(queue.explain(key, now) is :backing_off(_))
+    queue.retry_now(key, now)
     finish(edit queue, start(edit queue, key, now), :done, now)
     check(queue.explain(key, now) is :idle)
   }
@@ -178,6 +216,8 @@ fn shared_queue(core_count: Int, workers: pool.WorkerCount) {
 
 fn main() {
   plain_queue()
+  with_cpu_limit(failing_queue)
+  timed("fail one key a million times", () => with_cpu_limit(one_key_that_always_fails))
   timed("every call in a crowd", () => with_cpu_limit(every_call_in_a_crowd))
   timed("report during one long run", one_long_run)
   timed("explain the runs that came after it", () => with_cpu_limit(explain_after_long_run))
