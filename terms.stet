@@ -31,6 +31,10 @@ pub spec fn Queue.is_ready(self, key: K, now: MonotonicTime) -> Bool {
   @due(key) is some(time) and time <= now
 }
 
+pub spec fn Queue.is_backing_off(self, key: K, now: MonotonicTime) -> Bool {
+  @line.places.get(key) is some(place) and place.note is :backoff_ended and place.due > now
+}
+
 pub spec fn Queue.is_ahead(self, key: K, other: K) -> Bool {
   @line.places.get(key) is some(place)
     and @line.places.get(other) is some(other_place)

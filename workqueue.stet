@@ -91,7 +91,8 @@ pub fn Queue.mark(edit self, take key: K, now: MonotonicTime) {
   claim every other: K { other == key or @keeps(old self, other) }
   claim @runs.next_id == old @runs.next_id
 
-  if @runs.mark(key, is_retry: false) or @line.is_due(key, now) or @is_backing_off(key, now) {
+  if @runs.mark(key, is_retry: false) { return }
+  if @line.places.get(key) is some(place) and (place.due <= now or place.note is :backoff_ended) {
     return
   }
 
@@ -223,7 +224,7 @@ pub fn Queue.finish(
   claim @runs.next_id == old @runs.next_id
 
   hold = @hold_of(run)
-  if outcome is not :failed(_, _) { @failures.swap_remove(run.key) }
+  if outcome is not :failed(_, _) and not @failures.is_empty() { @failures.swap_remove(run.key) }
   match outcome {
     :failed(message, kinds) => {
       count = @failure_count(run.key) + 1
@@ -297,7 +298,7 @@ pub fn Queue.explain(self, key: K, now: MonotonicTime) -> Status<Kind> {
       elapsed: now - hold.since,
       is_marked: hold.is_marked,
       events,
-      failures: @failures.get(key),
+      failures: @failures_of(key),
     })
   } else if @line.places.get(key) is some(place) {
     @status_in_line(key, place, @line.count_ahead(place), now)
@@ -317,18 +318,21 @@ pub fn Queue.explain_all(self, now: MonotonicTime) -> List<(K, Status<Kind>)> {
     all.push((key, @status_in_line(key, @line.places[key], ahead, now)))
   }
 
+  // A key with failures is in line too, so it has been listed.
   for key in @parking.keys() {
-    if not @line.places.has(key) { all.push((key, @explain(key, now))) }
+    if @failures_of(key) is none { all.push((key, @explain(key, now))) }
   }
 
   all
 }
 
-internal fn Queue.failure_count(self, key: K) -> Int { @failures.get(key)?.count else 0 }
-
-internal fn Queue.is_backing_off(self, key: K, now: MonotonicTime) -> Bool {
-  @line.places.get(key) is some(place) and place.note is :backoff_ended and place.due > now
+// A Map hashes the key even when it's empty, and a queue where nothing fails shouldn't pay for
+// that.
+internal fn Queue.failures_of(self, key: K) -> read Failures? {
+  if @failures.is_empty() { none } else { @failures.get(key) }
 }
+
+internal fn Queue.failure_count(self, key: K) -> Int { @failures_of(key)?.count else 0 }
 
 fn Queue.status_in_line(
   self,
@@ -337,7 +341,7 @@ fn Queue.status_in_line(
   ahead: Int,
   now: MonotonicTime,
 ) -> Status<Kind> {
-  failures = @failures.get(key)
+  failures = @failures_of(key)
   if place.due <= now {
     :ready(Ready { reason: place.note, waited: now - place.due, ahead, failures })
   } else if place.note is :backoff_ended {
