@@ -8,15 +8,26 @@ pub type Job = Run<Text, Event>
 
 // Anything that anyone may do to a queue, at any time, even one that's out of order.
 pub data Call { action: Action, now: MonotonicTime }
-pub type Action = mark(Text) | report(Event) | next | finish(Job, Outcome<Event>)
+
+pub type Action =
+  | mark(Text)
+  | retry_now(Text)
+  | report(Event)
+  | next
+  | finish(Job, Outcome<Event>, Duration)
+  | give_back(Job)
 
 // Makes a call, and returns the run that it started, if any.
 fn make(edit queue: Jobs, call: Call) -> Job? {
   match call.action {
     :mark(key) => queue.mark(key, call.now)
+    :retry_now(key) => queue.retry_now(key, call.now)
     :report(event) => queue.report(event, call.now)
     :next => return queue.next(call.now)
-    :finish(run, outcome) => queue.finish(run, outcome, call.now) catch _ {}
+    :finish(run, outcome, min_backoff) => queue.finish(
+      run, outcome, call.now, min_backoff,
+    ) catch _ {}
+    :give_back(run) => queue.give_back(run, call.now) catch _ {}
   }
 
   none
@@ -24,7 +35,9 @@ fn make(edit queue: Jobs, call: Call) -> Job? {
 
 // The calls may still finish any other run, even one from another queue with the same key and id.
 fn never_finishes(calls: [Call], run: Job) -> Bool {
-  not calls.any(call => call.action is :finish(other, _) and is_same_run(other, run))
+  not calls.any(
+    call => call.action is :finish(other, _, _) | :give_back(other) and is_same_run(other, run)
+  )
 }
 
 fn is_same_run(a: Job, b: Job) -> Bool {
@@ -32,7 +45,7 @@ fn is_same_run(a: Job, b: Job) -> Bool {
 }
 
 fn never_marks(calls: [Call], key: Text) -> Bool {
-  not calls.any(call => call.action is :mark(other) and other == key)
+  not calls.any(call => call.action is :mark(other) | :retry_now(other) and other == key)
 }
 
 fn never_reports(calls: [Call], event: Event) -> Bool {
@@ -84,8 +97,8 @@ pub fn while_running(edit queue: Jobs, run: Job, calls: [Call]) -> Int {
   times_given
 }
 
-// A mark during a run makes the key ready at its end, whatever happens in between, and whatever the
-// worker answers.
+// A mark during a run makes the key ready at its end, whatever happens in between. If the run
+// fails, the key is ready by the end of the longest wait.
 pub fn mark_during_run(
   edit queue: Jobs,
   run: Job,
@@ -96,7 +109,11 @@ pub fn mark_during_run(
 ) {
   proved require queue.is_current(run) and never_finishes(calls, run)
 
-  claim succeeds and queue.is_ready(run.key, now)
+  claim succeeds
+    and queue.is_ready(
+      run.key,
+      if outcome is :failed(_, _) { now + queue.backoff.longest } else { now },
+    )
 
   queue.mark(run.key, marked_at)
   _ = while_running(edit queue, run, calls)
@@ -211,7 +228,7 @@ pub fn while_delayed(
 
   queue.finish(run, :later(delay), now)
   for call in calls {
-    invariant queue.due(run.key) == due
+    invariant queue.is_delayed_until(run.key, due)
 
     if make(edit queue, call) is some(other) and other.key == run.key { return call.now }
   }
@@ -239,7 +256,7 @@ pub fn while_ready(edit queue: Jobs, key: Text, now: MonotonicTime, calls: [Call
 pub fn while_in_line(edit queue: Jobs, key: Text, calls: [Call]) -> List<Text> {
   proved require every call in calls { queue.is_ready(key, call.now) }
 
-  claim queue.is_running(key) or queue.waits_as_in(old queue, key)
+  claim queue.is_running(key) or queue.keeps_place(old queue, key)
   claim every other in result { (old queue).is_ahead(other, key) }
   claim every i in 0..result.size {
     every j in 0..i { result[i] != result[j] }
@@ -247,7 +264,7 @@ pub fn while_in_line(edit queue: Jobs, key: Text, calls: [Call]) -> List<Text> {
 
   var given = List<Text>()
   for call in calls {
-    invariant queue.waits_as_in(old queue, key)
+    invariant queue.keeps_place(old queue, key)
     invariant every other: Text {
       if queue.is_ahead(other, key) { (old queue).is_ahead(other, key) and not given.has(other) }
     }

@@ -20,9 +20,13 @@ pub spec fn Queue.was_marked_during_run(self, key: K) -> Bool {
   @runs.holds.get(key) is some(hold) and hold.is_marked
 }
 
+pub spec fn Queue.was_retried_during_run(self, key: K) -> Bool {
+  @runs.holds.get(key) is some(hold) and hold.is_retried
+}
+
 pub spec fn Queue.heard_during_run(self, key: K, kind: Kind) -> Bool { @runs.has_heard(key, kind) }
 
-// When the key is ready from, if it's ready or delayed.
+// When the key is ready from, if it's ready, delayed or backing off.
 pub spec fn Queue.due(self, key: K) -> MonotonicTime? {
   if @line.places.get(key) is some(place) { place.due } else { none }
 }
@@ -31,8 +35,18 @@ pub spec fn Queue.is_ready(self, key: K, now: MonotonicTime) -> Bool {
   @due(key) is some(time) and time <= now
 }
 
+// Whether the key is due at this time, which a mark would bring forward and no event would.
+pub spec fn Queue.is_delayed_until(self, key: K, end: MonotonicTime) -> Bool {
+  @due(key) == end and not @backs_off_until(key, end) and not @parking.spots.has(key)
+}
+
+// Whether the key is due at this time because that's the end of its wait after a failure.
+pub spec fn Queue.backs_off_until(self, key: K, end: MonotonicTime) -> Bool {
+  @line.places.get(key) is some(place) and place.note is :backoff_ended and place.due == end
+}
+
 pub spec fn Queue.is_backing_off(self, key: K, now: MonotonicTime) -> Bool {
-  @line.places.get(key) is some(place) and place.note is :backoff_ended and place.due > now
+  @due(key) is some(end) and @backs_off_until(key, end) and end > now
 }
 
 pub spec fn Queue.is_ahead(self, key: K, other: K) -> Bool {
@@ -48,21 +62,37 @@ pub spec fn Queue.is_last_of_its_time(self, key: K) -> Bool {
   }
 }
 
-pub spec fn Queue.is_parked(self, key: K) -> Bool { @parking.spots.has(key) }
+pub spec fn Queue.is_parked(self, key: K) -> Bool { @parking.spots.has(key) and @due(key) is none }
 
-pub spec fn Queue.is_parked_on(self, key: K, kind: Kind) -> Bool { @parking.is_waiting(key, kind) }
+pub spec fn Queue.is_parked_on(self, key: K, kind: Kind) -> Bool {
+  @is_parked(key) and @parking.is_waiting(key, kind)
+}
+
+pub spec fn Queue.is_backing_off_on(self, key: K, kind: Kind, now: MonotonicTime) -> Bool {
+  @is_backing_off(key, now) and @parking.is_waiting(key, kind)
+}
+
+pub spec fn Queue.waits_for(self, key: K, kind: Kind, now: MonotonicTime) -> Bool {
+  @is_parked_on(key, kind) or @is_backing_off_on(key, kind, now)
+}
 
 pub spec fn Queue.is_idle(self, key: K) -> Bool {
   not @is_running(key) and @due(key) is none and not @is_parked(key)
 }
 
+// Whether a key has the same place in line as before, with the same reason, if it had one.
+pub spec fn Queue.keeps_place(self, before: Queue<K, Kind>, key: K) -> Bool {
+  identical(@line.places.get(key), before.line.places.get(key))
+}
+
 // Whether a key has the same place in line or the same parking as before, if it had either.
 pub spec fn Queue.waits_as_in(self, before: Queue<K, Kind>, key: K) -> Bool {
-  identical(@line.places.get(key), before.line.places.get(key))
-    and identical(@parking.spots.get(key), before.parking.spots.get(key))
+  @keeps_place(before, key) and identical(@parking.spots.get(key), before.parking.spots.get(key))
 }
 
 // Whether nothing at all has changed for a key.
 pub spec fn Queue.keeps(self, before: Queue<K, Kind>, key: K) -> Bool {
-  @waits_as_in(before, key) and @runs.keeps(before.runs, key)
+  @waits_as_in(before, key)
+    and @runs.keeps(before.runs, key)
+    and identical(@failures.get(key), before.failures.get(key))
 }

@@ -32,12 +32,26 @@ pub fn Backoff.new(
 
 // Returns the wait after this many failures in a row. It's quick for any count, since no Duration
 // can be doubled more than 60 times.
-fn Backoff.wait_after(self, failure_count: Int) -> Duration {
+internal fn Backoff.wait_after(self, failure_count: Int) -> Duration {
+  spec uncapped = doubled(@first.micros(), failure_count - 1)
+
+  claim result.micros() == min(uncapped, @longest.micros())
+  claim @first <= result <= @longest
+
   var wait = @first
-  for _ in 1..failure_count {
-    if wait == @longest { break }
-    wait = min(wait * 2, @longest)
+  for count in 1..failure_count {
+    invariant @first <= wait <= @longest
+    invariant doubled(wait.micros(), failure_count - count) == uncapped
+
+    if wait * 2 >= @longest { return @longest }
+    wait *= 2
   }
 
   wait
+}
+
+spec fn doubled(amount: Int, times: Int) -> Int {
+  claim if amount >= 0 { result >= amount }
+
+  if times <= 0 { amount } else { doubled(amount * 2, times - 1) }
 }

@@ -30,7 +30,8 @@ pub type Queue<K: Key + Copy + Owned, Kind: Key + Copy + Owned> {
   claim every key, _ in @parking.spots {
     if @line.places.get(key) is some(place) { place.note is :backoff_ended }
   }
-  claim every method { @id == old @id }
+  claim every key, _ in @failures { @runs.holds.has(key) or @line.places.has(key) }
+  claim every method { @id == old @id and @backoff == old @backoff }
 
 // What a worker says at the end of a run.
 // - `done`: the key needs nothing more until it's marked.
@@ -65,7 +66,7 @@ NotRunning is Shown {
 // If a program has several queues of one type, give each its own id, so that it refuses the others'
 // runs. A plain value has no other identity: two queues that were told the same things are equal.
 pub fn Queue.new(id: Int = 0, backoff: Backoff = default_backoff) -> Queue<K, Kind> {
-  claim result.id == id and every key: K { result.is_idle(key) }
+  claim result.id == id and result.backoff == backoff and every key: K { result.is_idle(key) }
 
   Queue { id, backoff, line: Line.new(), runs: Runs.new(), parking: Parking.new(), failures: Map() }
 }
@@ -80,7 +81,7 @@ pub fn Queue.mark(edit self, take key: K, now: MonotonicTime) {
       and every kind: Kind {
         @heard_during_run(key, kind) == (old self).heard_during_run(key, kind)
       }
-  } else if (old self).is_ready(key, now) {
+  } else if (old self).is_ready(key, now) or (old self).is_backing_off(key, now) {
     @keeps(old self, key)
   } else {
     @due(key) == now and every other: K {
@@ -89,7 +90,7 @@ pub fn Queue.mark(edit self, take key: K, now: MonotonicTime) {
   }
 
   claim every other: K { other == key or @keeps(old self, other) }
-  claim @runs.next_id == old @runs.next_id
+  claim @runs.next_id == old @runs.next_id and identical(@failures, old @failures)
 
   if @runs.mark(key, is_retry: false) { return }
   if @line.places.get(key) is some(place) and (place.due <= now or place.note is :backoff_ended) {
@@ -103,6 +104,21 @@ pub fn Queue.mark(edit self, take key: K, now: MonotonicTime) {
 // Marks a key, and also ends its wait after a failure, for someone who has mended the cause. A key
 // that's running is ready when that run ends, even if it fails. Its count of failures stays.
 pub fn Queue.retry_now(edit self, take key: K, now: MonotonicTime) {
+  claim if (old self).is_running(key) {
+    @is_running(key)
+      and @runs.holds[key] == Hold { ..(old @runs.holds)[key], is_marked: true, is_retried: true }
+      and every kind: Kind {
+        @heard_during_run(key, kind) == (old self).heard_during_run(key, kind)
+      }
+  } else if (old self).is_ready(key, now) {
+    @keeps(old self, key)
+  } else {
+    @due(key) == now and @is_last_of_its_time(key)
+  }
+
+  claim every other: K { other == key or @keeps(old self, other) }
+  claim @runs.next_id == old @runs.next_id and identical(@failures, old @failures)
+
   if @runs.mark(key, is_retry: true) or @line.is_due(key, now) { return }
   @parking.remove(key)
   @line.put(key, now, :marked)
@@ -113,19 +129,26 @@ pub fn Queue.retry_now(edit self, take key: K, now: MonotonicTime) {
 // is about to wait for it.
 pub fn Queue.report(edit self, kind: Kind, now: MonotonicTime) {
   claim every key: K {
-    if (old self).is_parked_on(key, kind) { @due(key) == now } else { @waits_as_in(old self, key) }
+    if (old self).waits_for(key, kind, now) {
+      @due(key) == now
+    } else if (old self).is_ready(key, now) and (old @parking).is_waiting(key, kind) {
+      @keeps_place(old self, key)  // Its wait after a failure had ended already.
+    } else {
+      @waits_as_in(old self, key)
+    }
   }
 
   // The keys that it wakes go behind all those that were ready.
   claim every key: K {
     every other: K {
-      if (old self).is_parked_on(key, kind) and (old self).is_ready(other, now) {
+      if (old self).waits_for(key, kind, now) and (old self).is_ready(other, now) {
         @is_ahead(other, key)
       }
     }
   }
 
   claim identical(@runs.holds, old @runs.holds) and @runs.next_id == old @runs.next_id
+  claim identical(@failures, old @failures)
   claim every key, _ in @runs.holds {
     every other: Kind {
       @heard_during_run(key, other) == (other == kind or (old self).heard_during_run(key, other))
@@ -133,22 +156,29 @@ pub fn Queue.report(edit self, kind: Kind, now: MonotonicTime) {
   }
 
   @runs.hear(kind)
-  woken = @parking.waiting_for(kind)
-  for at, key in woken {
+  waiting = @parking.waiting_for(kind)
+  for at, key in waiting {
     invariant every other: K {
-      if woken[..at].has(other) {
-        @line.places.get(other) is some(place)
-          and place.due == now
-          and not @parking.spots.has(other)
+      if waiting[..at].has(other) {
+        not @parking.spots.has(other)
+      } else {
+        identical(@parking.spots.get(other), (old @parking.spots).get(other))
+      }
+    }
+
+    invariant every other: K {
+      if waiting[..at].has(other) and not (old self).is_ready(other, now) {
+        @line.places.get(other) is some(place) and place.due == now
       } else {
         identical(@line.places.get(other), (old @line.places).get(other))
-          and identical(@parking.spots.get(other), (old @parking.spots).get(other))
       }
     }
 
     invariant every earlier: K {
       every other: K {
-        if woken[..at].has(earlier) and (old self).is_ready(other, now) {
+        if waiting[..at].has(earlier)
+            and not (old self).is_ready(earlier, now)
+            and (old self).is_ready(other, now) {
           (old @line.places)[other].is_ahead_of(@line.places[earlier])
         }
       }
@@ -172,7 +202,9 @@ pub fn Queue.next(edit self, now: MonotonicTime) -> Run<K, Kind>? {
     @is_current(run)
       and run.id == old @runs.next_id
       and run.began == now
+      and run.failure_count == @failure_count(run.key)
       and not @was_marked_during_run(run.key)
+      and not @was_retried_during_run(run.key)
       and every kind: Kind { not @heard_during_run(run.key, kind) }
   }
 
@@ -184,7 +216,7 @@ pub fn Queue.next(edit self, now: MonotonicTime) -> Run<K, Kind>? {
     }
   }
 
-  claim @runs.next_id >= old @runs.next_id
+  claim @runs.next_id >= old @runs.next_id and identical(@failures, old @failures)
 
   (key, reason) = try @line.pop_due(now)
   if reason is :backoff_ended { @parking.remove(key) }
@@ -208,14 +240,29 @@ pub fn Queue.finish(
   claim if fails { identical(self, old self) } else { @has_ended(run) and not @is_running(run.key) }
   claim if succeeds {
     match old outcome {
-      :failed(_, _) => @due(run.key) is not none
+      :failed(_, _) if (old self).was_retried_during_run(run.key) => @due(run.key) == now
+      :failed(_, kinds) if kinds.any(kind => (old self).heard_during_run(run.key, kind)) =>
+        @due(run.key) == now
+      :failed(_, kinds) => @backs_off_until(
+        run.key,
+        now + max(@backoff.wait_after(@failure_count(run.key)), min_backoff),
+      ) and every kind: Kind { @parking.is_waiting(run.key, kind) == kinds.has(kind) }
       _ if (old self).was_marked_during_run(run.key) => @due(run.key) == now
       :done => @is_idle(run.key)
-      :later(delay) => @due(run.key) == now + max(delay, 0s)
+      :later(delay) => @is_delayed_until(run.key, now + max(delay, 0s))
       :park(kinds) if kinds.any(kind => (old self).heard_during_run(run.key, kind)) =>
         @due(run.key) == now
       :park(kinds) => @is_parked(run.key)
         and every kind: Kind { @is_parked_on(run.key, kind) == kinds.has(kind) }
+    }
+  }
+
+  claim if succeeds {
+    match old outcome {
+      :failed(message, _) => @failures.get(run.key) is some(failures)
+        and failures.count == (old self).failure_count(run.key) + 1
+        and failures.message == message
+      else => not @failures.has(run.key)
     }
   }
 
@@ -253,6 +300,12 @@ pub fn Queue.finish(
 // Ends a run that was cut short, and so says nothing about its key. The key joins the back of the
 // line, and its failures stay as they were.
 internal fn Queue.give_back(edit self, run: Run<K, Kind>, now: MonotonicTime) fails NotRunning {
+  claim fails == not (old self).is_current(run)
+  claim if fails { identical(self, old self) } else { @has_ended(run) and not @is_running(run.key) }
+  claim if succeeds { @due(run.key) == now and @is_last_of_its_time(run.key) }
+  claim every other: K { other == run.key or @keeps(old self, other) }
+  claim @runs.next_id == old @runs.next_id and identical(@failures, old @failures)
+
   hold = @hold_of(run)
   @line.put(run.key, now, if hold.is_marked { :marked_during_run } else { :delay_ended })
   @runs.end(run.key)
@@ -282,12 +335,17 @@ pub fn Queue.next_due(self) -> MonotonicTime? {
 pub fn Queue.explain(self, key: K, now: MonotonicTime) -> Status<Kind> {
   claim match result {
     :idle => @is_idle(key)
-    :ready(_) => @is_ready(key, now)
+    :ready(ready) => @is_ready(key, now) and ready.failures == @failures.get(key)
     :running(running) => @is_running(key)
+      and running.failures == @failures.get(key)
       and running.is_marked == @was_marked_during_run(key)
       and every kind: Kind { running.events.has(kind) == @heard_during_run(key, kind) }
-    :delayed(delayed) => @due(key) == now + delayed.left and not @is_ready(key, now)
-    :backing_off(wait) => @is_backing_off(key, now) and @due(key) == now + wait.left
+    :delayed(delayed) =>
+      @due(key) == now + delayed.left and not @is_ready(key, now) and not @is_backing_off(key, now)
+    :backing_off(wait) => @is_backing_off(key, now)
+      and @due(key) == now + wait.left
+      and wait.failures == @failures.get(key)
+      and every kind: Kind { wait.kinds.has(kind) == @is_backing_off_on(key, kind, now) }
     :parked(parked) => @is_parked(key)
       and every kind: Kind { parked.kinds.has(kind) == @is_parked_on(key, kind) }
   }
@@ -332,7 +390,11 @@ internal fn Queue.failures_of(self, key: K) -> read Failures? {
   if @failures.is_empty() { none } else { @failures.get(key) }
 }
 
-internal fn Queue.failure_count(self, key: K) -> Int { @failures_of(key)?.count else 0 }
+internal fn Queue.failure_count(self, key: K) -> Int {
+  claim result == (@failures.get(key)?.count else 0)
+
+  @failures_of(key)?.count else 0
+}
 
 fn Queue.status_in_line(
   self,

@@ -56,6 +56,7 @@ pub fn Runs.begin(edit self, take key: K, now: MonotonicTime) -> Int {
     and hold.id == result
     and hold.since == now
     and not hold.is_marked
+    and not hold.is_retried
   claim every kind: Kind { not @has_heard(key, kind) }
   claim every other: K { other == key or @keeps(old self, other) }
 
@@ -76,7 +77,11 @@ pub fn Runs.begin(edit self, take key: K, now: MonotonicTime) -> Int {
 pub fn Runs.mark(edit self, key: K, is_retry: Bool) -> Bool {
   claim result == (old @holds).has(key) and @next_id == old @next_id
   claim if result {
-    @holds.get(key) == Hold { ..(old @holds)[key], is_marked: true }
+    @holds.get(key) == Hold {
+      ..(old @holds)[key],
+      is_marked: true,
+      is_retried: is_retry or (old @holds)[key].is_retried,
+    }
   } else {
     not @holds.has(key)
   }
