@@ -19,6 +19,8 @@ pub type Action =
 
 // Makes a call, and returns the run that it started, if any.
 fn make(edit queue: Jobs, call: Call) -> Job? {
+  claim if result is some(run) { (old queue).is_ready(run.key, call.now) }
+
   match call.action {
     :mark(key) => queue.mark(key, call.now)
     :retry_now(key) => queue.retry_now(key, call.now)
@@ -48,16 +50,26 @@ fn never_marks(calls: [Call], key: Text) -> Bool {
   not calls.any(call => call.action is :mark(other) | :retry_now(other) and other == key)
 }
 
+fn never_retries(calls: [Call], key: Text) -> Bool {
+  not calls.any(call => call.action is :retry_now(other) and other == key)
+}
+
 fn never_reports(calls: [Call], event: Event) -> Bool {
   not calls.any(call => call.action is :report(other) and other == event)
 }
 
 // Makes the calls that come while a run is in progress, and returns how many of them were given its
-// key. Nobody else gets the key, and the run neither forgets nor invents a mark or an event.
+// key. Nobody else gets the key, and the run neither forgets nor invents a mark, a retry or an
+// event.
 pub fn while_running(edit queue: Jobs, run: Job, calls: [Call]) -> Int {
   proved require queue.is_current(run) and never_finishes(calls, run)
 
   claim result == 0 and queue.is_current(run)
+  claim queue.backoff == (old queue).backoff and queue.keeps_failures(old queue, run.key)
+  claim if (old queue).was_retried_during_run(run.key) or never_retries(calls, run.key) {
+    queue.was_retried_during_run(run.key) == (old queue).was_retried_during_run(run.key)
+  }
+
   claim if (old queue).was_marked_during_run(run.key) { queue.was_marked_during_run(run.key) }
   claim if never_marks(calls, run.key) and queue.was_marked_during_run(run.key) {
     (old queue).was_marked_during_run(run.key)
@@ -76,6 +88,11 @@ pub fn while_running(edit queue: Jobs, run: Job, calls: [Call]) -> Int {
   var times_given = 0
   for call in calls {
     invariant times_given == 0 and queue.is_current(run)
+    invariant queue.backoff == (old queue).backoff and queue.keeps_failures(old queue, run.key)
+    invariant if (old queue).was_retried_during_run(run.key) or never_retries(calls, run.key) {
+      queue.was_retried_during_run(run.key) == (old queue).was_retried_during_run(run.key)
+    }
+
     invariant if (old queue).was_marked_during_run(run.key) { queue.was_marked_during_run(run.key) }
     invariant if never_marks(calls, run.key) and queue.was_marked_during_run(run.key) {
       (old queue).was_marked_during_run(run.key)
@@ -234,6 +251,146 @@ pub fn while_delayed(
   }
 
   none
+}
+
+// A failed key is never given out before its wait is over, however often it's marked, during its
+// run or after, unless it's retried now or a kind that it named is reported. This returns the time
+// of the call that was given it, if any was.
+pub fn while_backing_off(
+  edit queue: Jobs,
+  run: Job,
+  during: [Call],
+  message: Text,
+  kinds: List<Event>,
+  min_backoff: Duration,
+  now: MonotonicTime,
+  calls: [Call],
+) -> MonotonicTime? {
+  proved require queue.is_current(run) and never_finishes(during, run)
+  proved require not queue.was_retried_during_run(run.key)
+  proved require never_retries(during, run.key) and never_retries(calls, run.key)
+  proved require every kind in kinds {
+    not queue.heard_during_run(run.key, kind)
+      and never_reports(during, kind)
+      and never_reports(calls, kind)
+  }
+
+  spec backoff = (old queue).backoff
+  spec due = now + max(backoff.wait_after((old queue).failure_count(run.key) + 1), min_backoff)
+
+  claim succeeds and if result is some(time) { time >= due } else { queue.due(run.key) == due }
+
+  // Whatever the count is, work that marks its own key can't make it spin.
+  claim if succeeds and result is some(time) { time >= now + backoff.first }
+
+  _ = while_running(edit queue, run, during)
+  queue.finish(run, :failed(message, kinds), now, min_backoff)
+  for call in calls {
+    invariant queue.backs_off_until(run.key, due)
+    invariant every event: Event {
+      if queue.has_named(run.key, event) { kinds.has(event) }
+    }
+
+    prove queue.is_ready(run.key, call.now) == (call.now >= due)
+    if make(edit queue, call) is some(other) and other.key == run.key { return call.now }
+  }
+
+  none
+}
+
+// Nothing that anyone does can lose a failed key, put it off past the longest wait, or change its
+// count before it runs again. This returns that run, if it has begun.
+pub fn after_failing(
+  edit queue: Jobs,
+  run: Job,
+  message: Text,
+  kinds: List<Event>,
+  min_backoff: Duration,
+  now: MonotonicTime,
+  calls: [Call],
+) -> Job? {
+  proved require queue.is_current(run)
+
+  spec count = (old queue).failure_count(run.key) + 1
+  spec latest = now + max((old queue).backoff.longest, min_backoff)
+
+  claim succeeds
+    and if result is some(retry) {
+      retry.failure_count == count
+    } else {
+      queue.is_ready(run.key, latest)
+    }
+
+  queue.finish(run, :failed(message, kinds), now, min_backoff)
+  for call in calls {
+    invariant queue.is_ready(run.key, latest) and queue.failure_count(run.key) == count
+
+    if make(edit queue, call) is some(other) and other.key == run.key { return other }
+  }
+
+  none
+}
+
+// Whether a call ends the wait of a key that failed and named these kinds.
+fn is_cure(call: Call, key: Text, kinds: [Event]) -> Bool {
+  match call.action {
+    :retry_now(other) => other == key
+    :report(event) => kinds.has(event)
+    else => false
+  }
+}
+
+// A retry or a named event during a run makes the key ready as soon as the run fails, whatever
+// happens in between.
+pub fn cure_before_failing(
+  edit queue: Jobs,
+  run: Job,
+  cure: Call,
+  calls: [Call],
+  message: Text,
+  kinds: List<Event>,
+  min_backoff: Duration,
+  now: MonotonicTime,
+) {
+  proved require queue.is_current(run) and never_finishes(calls, run)
+  proved require is_cure(cure, run.key, kinds)
+
+  claim succeeds and queue.is_ready(run.key, now)
+
+  _ = make(edit queue, cure)
+  _ = while_running(edit queue, run, calls)
+  queue.finish(run, :failed(message, kinds), now, min_backoff)
+}
+
+// A failed key is ready after a retry or a named event, unless it has run already, which this
+// returns true for. `latest` is the cure's own time, unless another call gave a later one.
+pub fn cure_after_failing(
+  edit queue: Jobs,
+  run: Job,
+  message: Text,
+  kinds: List<Event>,
+  min_backoff: Duration,
+  now: MonotonicTime,
+  calls: [Call],
+  cure: Call,
+  latest: MonotonicTime,
+) -> Bool {
+  proved require queue.is_current(run) and is_cure(cure, run.key, kinds)
+  proved require max(now, cure.now) <= latest and every call in calls { call.now <= latest }
+
+  claim succeeds and (result or queue.is_ready(run.key, latest))
+
+  queue.finish(run, :failed(message, kinds), now, min_backoff)
+  for call in calls {
+    invariant queue.is_ready(run.key, latest)
+      or (queue.is_backing_off(run.key, latest)
+        and every kind in kinds { queue.has_named(run.key, kind) })
+
+    if make(edit queue, call) is some(other) and other.key == run.key { return true }
+  }
+
+  _ = make(edit queue, cure)
+  false
 }
 
 // A key that's ready stays ready until a worker is given it, which this returns true for.

@@ -62,14 +62,17 @@ pub spec fn Queue.is_last_of_its_time(self, key: K) -> Bool {
   }
 }
 
+// Whether the key was parked on this kind, or failed and named it. Its wait may have ended since.
+pub spec fn Queue.has_named(self, key: K, kind: Kind) -> Bool { @parking.is_waiting(key, kind) }
+
 pub spec fn Queue.is_parked(self, key: K) -> Bool { @parking.spots.has(key) and @due(key) is none }
 
 pub spec fn Queue.is_parked_on(self, key: K, kind: Kind) -> Bool {
-  @is_parked(key) and @parking.is_waiting(key, kind)
+  @is_parked(key) and @has_named(key, kind)
 }
 
 pub spec fn Queue.is_backing_off_on(self, key: K, kind: Kind, now: MonotonicTime) -> Bool {
-  @is_backing_off(key, now) and @parking.is_waiting(key, kind)
+  @is_backing_off(key, now) and @has_named(key, kind)
 }
 
 pub spec fn Queue.waits_for(self, key: K, kind: Kind, now: MonotonicTime) -> Bool {
@@ -90,9 +93,11 @@ pub spec fn Queue.waits_as_in(self, before: Queue<K, Kind>, key: K) -> Bool {
   @keeps_place(before, key) and identical(@parking.spots.get(key), before.parking.spots.get(key))
 }
 
+pub spec fn Queue.keeps_failures(self, before: Queue<K, Kind>, key: K) -> Bool {
+  identical(@failures.get(key), before.failures.get(key))
+}
+
 // Whether nothing at all has changed for a key.
 pub spec fn Queue.keeps(self, before: Queue<K, Kind>, key: K) -> Bool {
-  @waits_as_in(before, key)
-    and @runs.keeps(before.runs, key)
-    and identical(@failures.get(key), before.failures.get(key))
+  @waits_as_in(before, key) and @runs.keeps(before.runs, key) and @keeps_failures(before, key)
 }

@@ -131,7 +131,7 @@ pub fn Queue.report(edit self, kind: Kind, now: MonotonicTime) {
   claim every key: K {
     if (old self).waits_for(key, kind, now) {
       @due(key) == now
-    } else if (old self).is_ready(key, now) and (old @parking).is_waiting(key, kind) {
+    } else if (old self).is_ready(key, now) and (old self).has_named(key, kind) {
       @keeps_place(old self, key)  // Its wait after a failure had ended already.
     } else {
       @waits_as_in(old self, key)
@@ -246,7 +246,7 @@ pub fn Queue.finish(
       :failed(_, kinds) => @backs_off_until(
         run.key,
         now + max(@backoff.wait_after(@failure_count(run.key)), min_backoff),
-      ) and every kind: Kind { @parking.is_waiting(run.key, kind) == kinds.has(kind) }
+      ) and every kind: Kind { @has_named(run.key, kind) == kinds.has(kind) }
       _ if (old self).was_marked_during_run(run.key) => @due(run.key) == now
       :done => @is_idle(run.key)
       :later(delay) => @is_delayed_until(run.key, now + max(delay, 0s))
