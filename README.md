@@ -1,9 +1,10 @@
 # workqueue
 A work queue for programs that keep things in a desired state. You mark a key when it needs
-attention, and workers take the keys in turn. A worker can finish a key, ask to see it later, or
-park it with the kinds of event that might unblock it. The queue merges repeated marks, reruns a key
-that was marked during its own run, remembers the events that came during a run, and can say where
-every key is waiting. It's all kept in memory, so mark every key when your program starts.
+attention, and workers take the keys in turn. A worker can finish a key, ask to see it later, park it
+with the kinds of event that might unblock it, or say that it failed. The queue merges repeated
+marks, reruns a key that was marked during its own run, remembers the events that came during a run,
+backs off from keys that keep failing, and can say where every key is waiting. It's all kept in
+memory, so mark every key when your program starts.
 
 Add it to a program with `stet add PATH/TO/THIS/FOLDER acme/workqueue`. To use the pool, also write
 `may use Clock, tasks` below its entry in package.stet.
@@ -47,6 +48,8 @@ demo/main.stet is a longer program, in which services wait for each other.
 | `:done` | when it's marked |
 | `:later(30s)` | after that long, or when it's marked |
 | `:park([:disk_freed])` | when any of those kinds is reported, or when it's marked. If one was reported during this run, that's at once |
+| `:failed("timeout", [])` | after its backoff, or when it's retried now. A mark doesn't shorten the wait |
+| `:failed("timeout", [:network_up])` | the same, or when any of those kinds is reported, as for `:park` |
 
 - **Change the world first, and then mark or report.** A run that begins after your call is expected
   to see the change for itself.
@@ -55,13 +58,28 @@ demo/main.stet is a longer program, in which services wait for each other.
 - Parking has no time limit. If events can get lost on their way to you, park on a `tick` kind as
   well, and report that every few minutes.
 - `run.reason` says why a key is running. `explain(key)` returns `:idle`, `:ready`, `:running`,
-  `:delayed` or `:parked` with the details, and prints as words. `explain_all()` lists every key.
-- A run that panics is tried again after 10 s, or `pool.new(retry_after_panic: …)`. One that's
-  canceled goes back in line, whatever it answered.
+  `:delayed`, `:backing_off` or `:parked` with the details, and prints as words. `explain_all()`
+  lists every key.
+- A run that panics, or that a limit stops, is a failure with no kinds and a message such as "the
+  work panicked". It waits for its backoff, but at least 10 s, or `pool.new(retry_after_panic: …)`.
+- A run that's canceled goes back in line, whatever it answered, with its failures unchanged.
 - If a whole pool is stopped, as by a panic in the request that called `serve`, another pool gets
-  its keys after that same delay. No key runs again until its last run's cleanups have ended, so the
-  delay can be as short as you like.
+  its keys after `retry_after_panic`, with their failures unchanged. No key runs again until its
+  last run's cleanups have ended, so the delay can be as short as you like.
 - `close()` lets the runs in progress end, and starts no more.
+
+## When work fails
+This is the same in a pool and in a loop of your own.
+- A failed key waits 1 s from the end of its run, and twice as long after each further failure in a
+  row, up to 5 minutes. Any other answer clears the count.
+- To change the waits, pass `backoff: Backoff(first: 100ms, longest: 1m)` to `pool.new` or
+  `Queue.new`. `Backoff(…)` fails if `first` is zero or less, or if `longest` is below it.
+- The queue never gives up, and isn't settled while a key is backing off. `run.failure_count` is the
+  count so far, so a worker can give up by answering `:done` or `:park([])`.
+- Once you've mended the cause, call `retry_now` on the key. It's a mark that also ends the wait,
+  even if it's made during the run that fails. The count stays, as it does after an event.
+- An explanation gives the count and the last message, as in
+  `backing off for another 2s, or until network_up; 2 failures, most recently "timeout"`.
 
 ## In a loop of your own
 `Queue` is a plain value that needs no permissions, since you tell it the time.
@@ -82,8 +100,9 @@ fn main() {
 }
 ```
 Give every run back to the queue that it came from, even if your work fails, since its key is held
-until then. When `next` returns none, sleep until `next_due()` or your next mark or report.
+until then. When `next` returns none, sleep until `next_due()` or your next mark, retry or report.
 Don't give a time that's earlier than the last, since those times decide the order of the line.
+To have one failure wait longer, as a pool does after a panic, pass `min_backoff` to `finish`.
 
 **If you have several queues of one type, give each its own id,** as in `.new(id: 2)`. Then `finish`
 refuses the others' runs. Queues that share an id, as copies do and as all do by default, can only
@@ -99,20 +118,27 @@ two. A pool adds about 5 µs to a run. Two things can cost more:
 
 ## What's proved
 These are about `Queue`, and not `pool`. They're proved for Text keys and a sample variant of kinds.
-Other types run the same code, but the proofs aren't repeated for them.
+Other types run the same code, but the proofs aren't repeated for them. Retry now counts as a mark,
+except where it's named.
 
 proved.stet proves these whatever other calls are made in between, and whatever times they give:
 - Until a run is finished, `next` never gives out its key. No other run can finish it, unless that
   has the same queue id, key, number and start time. A run can't be finished twice, or in a queue
   with another id.
-- A key that's marked during its run is ready when that run is finished, whatever the worker
-  answers. If the next run isn't marked and answers `:done`, the key isn't run until it's marked.
+- A key that's marked during its run is ready when that run is finished, unless the run failed. If
+  the next run isn't marked and answers `:done`, the key isn't run until it's marked.
 - A key that's parked on a kind is ready at once if that kind was reported during its run. Otherwise
   it's ready when that's next reported, unless something woke it first. Then it has run already, or
   is ready by the latest time that any call gave.
 - A parked key stays parked, on just the kinds that its worker gave, until it's marked or one of
   them is reported.
 - A delayed key that isn't marked stays due at the end of its delay, and isn't given out earlier.
+- A failed key isn't given out before its wait is over, however often it's marked, unless it's
+  retried now or a kind that it named is reported.
+- After such a retry or report it's ready, in the same way as a parked key. That's at once if the
+  retry or the report came during the run that failed.
+- A failed key is ready by the end of the longest wait, or of `min_backoff` if that's longer, and its
+  next run is told of one more failure than it had.
 - A ready key stays ready until it's given out.
 
 It proves this too, as long as no call gives a time from before the key became ready:
@@ -122,11 +148,19 @@ It proves this too, as long as no call gives a time from before the key became r
 workqueue.stet proves these of each single call, on any queue:
 - `next` gives out a key whenever one is ready, and it's the one that has been ready the longest.
   `next_due` is the earliest time at which it has one.
-- A key that's marked, rerun, woken or delayed joins the line behind those that are due by the same
-  time, even at the same instant. Marking a key that's ready changes nothing for any key.
+- A key that joins the line goes behind those that were due by the same time, even at the same
+  instant. Marking a key that's ready changes nothing for any key, and nor does a plain mark on one
+  that's backing off.
+- A failure adds one to its key's count, and keeps its message. Any other answer clears both, and no
+  other call changes them. The wait is the first wait, doubled for each earlier failure in the count,
+  up to the longest.
 - A `finish` that's refused changes nothing, and a run that's in progress is never refused.
 - A key is in only one place, and `explain` names that place. For a running key, it says just which
-  kinds have been reported during that run, and whether the key has been marked.
+  kinds have been reported during that run, and whether the key has been marked. For one that's
+  backing off, it gives the time left and the kinds. For those and for a ready key, it gives the count
+  and the last message.
+
+waits.stet proves that `Backoff(…)` refuses just the settings that are described above.
 
 The proofs cover the calls that return, and don't rule out a panic.
 
@@ -135,10 +169,10 @@ The proofs cover the calls that return, and don't rule out a panic.
   that one report wakes. These are compared with a plain model.
 - That old events and kinds are forgotten, so that they don't fill memory, and that the calls stay
   quick with a million keys.
-- All of `pool`: waiting, closing, canceling, recovering from panics and from stopped pools, and
-  holding a key until its run's cleanups have ended. Several pools and callers are run against each
-  other in many simulated orders, on tasks and on cores, while some are stopped or canceled.
-  test/stops.stet also stops pools on the real runtime.
+- All of `pool`: waiting, closing, canceling, counting panics and limits as failures, recovering
+  from stopped pools, and holding a key until its run's cleanups have ended. Several pools and
+  callers are run against each other in many simulated orders, on tasks and on cores, while runs fail
+  and some pools are stopped or canceled. test/stops.stet also stops pools on the real runtime.
 
 ## What's checked as it runs
 That the queue's indexes agree with each other, and that a pool finishes each run once. A bug there
