@@ -4,6 +4,10 @@
 - **How much should the message say after a panic?** Here it gives the kind of stop, such as "the
   work panicked" or "the work ran out of memory". The panic's own text and line are only in the log.
   A package can't read those unless its users trust it with all of their program's rights.
+- **Has a run failed if it uses up a limit on the total CPU time of whatever called `serve`?** Here
+  it hasn't. That limit stops the whole pool, and the queue can't tell which run was to blame, so
+  the keys come back as from any stopped pool. A limit on memory or on each time slice stops just
+  the run, which is a failure.
 
 ## Rules that must always hold
 Retry now counts as a mark in all of these, except where rule 8 tells them apart.
@@ -54,15 +58,16 @@ Retry now counts as a mark in all of these, except where rule 8 tells them apart
 ### Pools
 - A pool's run begins when it takes the key. If the pool is canceled just then, the key goes to the
   back of the line like any canceled run's, though the work was never called.
-- A run that panics, or that a limit stops, is a failure with no kinds. Its wait is the longer of its
-  backoff and the delay after a panic. Retry now ends all of that wait, and a mark ends none of it.
+- A run that panics, or that a limit stops, is a failure with no kinds. Its wait is the longer of
+  its backoff and the delay after a panic. Retry now ends all of that wait, and a mark ends none of
+  it.
 - A run that's canceled, whatever it answered and even if it panicked, or whose whole pool is
   stopped, leaves the count and the message as they were, and doesn't back off. The next run has the
   reason `delay_ended`, unless the key was marked.
-- If a whole pool is stopped, as by a panic in the request that called `serve`, its keys are shown as
-  running, even if they're marked or retried now, until the retry delay has passed and their runs'
-  cleanups have ended. Then another pool may take them. The delay counts from when the queue notices
-  the stop, which is at once if a free worker or `wait_until_settled` is waiting.
+- If a whole pool is stopped, as by a panic in the request that called `serve`, its keys are shown
+  as running, even if they're marked or retried now, until the retry delay has passed and their
+  runs' cleanups have ended. Then another pool may take them. The delay counts from when the queue
+  notices the stop, which is at once if a free worker or `wait_until_settled` is waiting.
 - A closed queue still takes marks, retries and reports, and can't be opened again.
 
 ### Limits

@@ -1,7 +1,7 @@
 # workqueue
 A work queue for programs that keep things in a desired state. You mark a key when it needs
-attention, and workers take the keys in turn. A worker can finish a key, ask to see it later, park it
-with the kinds of event that might unblock it, or say that it failed. The queue merges repeated
+attention, and workers take the keys in turn. A worker can finish a key, ask to see it later, park
+it with the kinds of event that might unblock it, or say that it failed. The queue merges repeated
 marks, reruns a key that was marked during its own run, remembers the events that came during a run,
 backs off from keys that keep failing, and can say where every key is waiting. It's all kept in
 memory, so mark every key when your program starts.
@@ -137,8 +137,8 @@ proved.stet proves these whatever other calls are made in between, and whatever 
   retried now or a kind that it named is reported.
 - After such a retry or report it's ready, in the same way as a parked key. That's at once if the
   retry or the report came during the run that failed.
-- A failed key is ready by the end of the longest wait, or of `min_backoff` if that's longer, and its
-  next run is told of one more failure than it had.
+- A failed key is ready by the end of the longest wait, or of `min_backoff` if that's longer, and
+  its next run is told of one more failure than it had.
 - A ready key stays ready until it's given out.
 
 It proves this too, as long as no call gives a time from before the key became ready:
@@ -152,13 +152,13 @@ workqueue.stet proves these of each single call, on any queue:
   instant. Marking a key that's ready changes nothing for any key, and nor does a plain mark on one
   that's backing off.
 - A failure adds one to its key's count, and keeps its message. Any other answer clears both, and no
-  other call changes them. The wait is the first wait, doubled for each earlier failure in the count,
-  up to the longest.
+  other call changes them. The wait is the first wait, doubled for each earlier failure in the
+  count, up to the longest.
 - A `finish` that's refused changes nothing, and a run that's in progress is never refused.
 - A key is in only one place, and `explain` names that place. For a running key, it says just which
   kinds have been reported during that run, and whether the key has been marked. For one that's
-  backing off, it gives the time left and the kinds. For those and for a ready key, it gives the count
-  and the last message.
+  backing off, it gives the time left and the kinds. For those and for a ready key, it gives the
+  count and the last message.
 
 waits.stet proves that `Backoff(…)` refuses just the settings that are described above.
 
@@ -171,8 +171,8 @@ The proofs cover the calls that return, and don't rule out a panic.
   quick with a million keys.
 - All of `pool`: waiting, closing, canceling, counting panics and limits as failures, recovering
   from stopped pools, and holding a key until its run's cleanups have ended. Several pools and
-  callers are run against each other in many simulated orders, on tasks and on cores, while runs fail
-  and some pools are stopped or canceled. test/stops.stet also stops pools on the real runtime.
+  callers are run against each other in many simulated orders, on tasks and on cores, while runs
+  fail and some pools are stopped or canceled. test/stops.stet also stops pools on the real runtime.
 
 ## What's checked as it runs
 That the queue's indexes agree with each other, and that a pool finishes each run once. A bug there
