@@ -1,16 +1,13 @@
 # Notes
 
 ## Open questions about the spec
-- **How much should the message say after a panic?** Here it gives the kind of stop, such as "the
-  work panicked" or "the work ran out of memory". The panic's own text and line are only in the log.
-  A package can't read those unless its users trust it with all of their program's rights.
-- **Has a run failed if it uses up a limit on the total CPU time of whatever called `serve`?** Here
-  it hasn't. That limit stops the whole pool, and the queue can't tell which run was to blame, so
-  the keys come back as from any stopped pool. A limit on memory or on each time slice stops just
-  the run, which is a failure.
+- **Is a key idle if it's forgotten during its run?** Here it isn't until that run ends. The ticket
+  says that a forgotten key is idle, and that a later mark puts it in line. But a worker still holds
+  it, so rules 1 and 7 come first: it's listed as running, and such a mark waits for the run's end.
 
 ## Rules that must always hold
-Retry now counts as a mark in all of these, except where rule 8 tells them apart.
+Retry now counts as a mark in all of these, except where rule 8 tells them apart. Forgetting a key is
+the one exception to rules 2, 3, 5, 8 and 9, and only for what came before the forgetting.
 1. A key is never held by two workers.
 2. Marking a key during its run causes exactly one more run, however often it's marked. If the run
    fails, its retry is that run.
@@ -26,6 +23,9 @@ Retry now counts as a mark in all of these, except where rule 8 tells them apart
    now or a kind that it named is reported.
 9. A failed key is always run again, and never misses such an event or retry, even one that came
    during the run that failed.
+10. A forgotten key isn't run again unless it's marked afterward, and then it starts with no
+    failures.
+11. Forgetting a key changes nothing for any other key, except that those behind it move up.
 
 ## Other rules
 ### Marks, delays and events
@@ -44,8 +44,8 @@ Retry now counts as a mark in all of these, except where rule 8 tells them apart
 - A running key's explanation lists the kinds that it has seen in the order of their latest reports.
 
 ### Failures
-- The queue counts each key's failures in a row, and keeps the last message. Only done, later and
-  park clear those, and they do so even when a mark overrides the answer.
+- The queue counts each key's failures in a row, and keeps the last message. Only forgetting, done,
+  later and park clear those, and the answers do so even when a mark overrides them.
 - A failed key waits from the end of its run: the first wait after one failure, and twice as long
   after each further one, up to the longest wait. There's no jitter, and no limit on failures.
 - A first wait of zero or less is refused, and so is a longest wait below the first.
@@ -55,9 +55,24 @@ Retry now counts as a mark in all of these, except where rule 8 tells them apart
   they began to wait.
 - Retry now during a run applies to that run alone, and is explained as a mark.
 
+### Forgetting
+- Forgetting drops a key's place in line, its delay, parking or backoff, its count and message, and
+  its marks and retries so far. It does nothing to an idle key.
+- A run in progress goes on, and is finished as usual. Its ending is ignored, whether that's an
+  answer, a panic, a limit, a cancel or the stop of its whole pool.
+- Until then the key is shown as running, with no failures and none of its earlier marks, and the
+  queue isn't settled. The events that the run has seen are still listed, but can't cause a run.
+- If the key is marked after the forgetting and before that run ends, it joins the back of the line
+  at that end, with the reason `marked_during_run`. It doesn't back off, even if the run failed.
+- A stopped pool's key has no retry delay if it's forgotten, before or after the stop. It's only
+  held until its run's cleanups have ended, and a wait to settle waits for those even if the queue
+  is closed.
+- A wait to settle returns as soon as a forgetting leaves nothing to wait for.
+
 ### Pools
 - A pool's run begins when it takes the key. If the pool is canceled just then, the key goes to the
-  back of the line like any canceled run's, though the work was never called.
+  back of the line like any canceled run's, though the work was never called. If the key is
+  forgotten just then, the work is still called.
 - A run that panics, or that a limit stops, is a failure with no kinds. Its wait is the longer of
   its backoff and the delay after a panic. Retry now ends all of that wait, and a mark ends none of
   it.
@@ -68,7 +83,7 @@ Retry now counts as a mark in all of these, except where rule 8 tells them apart
   as running, even if they're marked or retried now, until the retry delay has passed and their
   runs' cleanups have ended. Then another pool may take them. The delay counts from when the queue
   notices the stop, which is at once if a free worker or `wait_until_settled` is waiting.
-- A closed queue still takes marks, retries and reports, and can't be opened again.
+- A closed queue still takes marks, retries, reports and forgettings, and can't be opened again.
 
 ### Limits
 - A `Queue` doesn't make up its own id. So `finish` can't refuse a run from another queue with the
@@ -80,3 +95,10 @@ Retry now counts as a mark in all of these, except where rule 8 tells them apart
   due at the end of such a wait. Pools read the clock themselves, and aren't affected.
 - A run has no time limit. One that never ends holds its key for good, and the queue remembers every
   kind that's reported from then on, to keep rules 3 and 9.
+- After a panic or a limit, the message only gives the kind of stop, such as "the work panicked" or
+  "the work ran out of memory". The panic's own text and line are only in the log. A package can't
+  read those unless its users trust it with all of their program's rights.
+- A run hasn't failed if it uses up a limit on the total CPU time of whatever called `serve`. That
+  limit stops the whole pool, and the queue can't tell which run was to blame, so the keys come back
+  as from any stopped pool. A limit on memory or on each time slice stops just the run, which is a
+  failure.
