@@ -10,7 +10,7 @@ pub type Reason<Kind: Copy + Owned> =
   | event(Kind)
   | event_during_run(Kind)
 
-// Where a key is. An idle key needs nothing, or was never marked.
+// Where a key is. An idle key needs nothing, was forgotten, or was never marked.
 pub type Status<Kind: Key + Copy + Owned> =
   | idle
   | ready(Ready<Kind>)
@@ -30,7 +30,8 @@ pub data Ready<Kind: Copy + Owned> {
   failures: Failures? = none,
 }
 
-// A worker holds the key. `is_marked` and `events` say what has happened since that run began.
+// A worker holds the key. `is_marked` and `events` say what has happened since that run began,
+// though forgetting the key drops its marks.
 pub data Running<Kind: Key + Copy + Owned> {
   elapsed: Duration,
   is_marked: Bool,

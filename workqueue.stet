@@ -124,6 +124,16 @@ pub fn Queue.retry_now(edit self, take key: K, now: MonotonicTime) {
   @line.put(key, now, :marked)
 }
 
+// Drops all that the queue has about a key, for when the thing that it names is gone. A run in
+// progress keeps its hold until it's finished, so that no second worker gets the key if it's marked
+// again, but that run's ending is ignored.
+pub fn Queue.forget(edit self, key: K) {
+  @failures.swap_remove(key)
+  @parking.remove(key)
+  @line.remove(key)
+  @runs.forget(key)
+}
+
 // Says that an event has happened. The keys that are parked or backing off on its kind become
 // ready, in the order that they began to wait. Each run in progress remembers it, in case its key
 // is about to wait for it.
@@ -226,7 +236,8 @@ pub fn Queue.next(edit self, now: MonotonicTime) -> Run<K, Kind>? {
 
 // Ends a run that this queue started. If the key was marked during it, the key is ready again,
 // unless the run failed, since the worker may have decided its answer before the key changed. Every
-// answer but `failed` clears the key's failures.
+// answer but `failed` clears the key's failures. If the key was forgotten during the run, the
+// answer is ignored, and only a mark since then makes the key ready.
 //
 // If the run failed, its wait is at least `min_backoff`. A pool passes its delay after a panic.
 pub fn Queue.finish(
@@ -273,6 +284,7 @@ pub fn Queue.finish(
   hold = @hold_of(run)
   if outcome is not :failed(_, _) and not @failures.is_empty() { @failures.swap_remove(run.key) }
   match outcome {
+    _ if hold.is_forgotten => if hold.is_marked { @line.put(run.key, now, :marked_during_run) }
     :failed(message, kinds) => {
       count = @failure_count(run.key) + 1
       @failures.put(run.key, Failures { count, message })
@@ -298,7 +310,7 @@ pub fn Queue.finish(
 }
 
 // Ends a run that was cut short, and so says nothing about its key. The key joins the back of the
-// line, and its failures stay as they were.
+// line, unless it was forgotten and hasn't been marked since. Its failures stay as they were.
 internal fn Queue.give_back(edit self, run: Run<K, Kind>, now: MonotonicTime) fails NotRunning {
   claim fails == not (old self).is_current(run)
   claim if fails { identical(self, old self) } else { @has_ended(run) and not @is_running(run.key) }
@@ -307,7 +319,12 @@ internal fn Queue.give_back(edit self, run: Run<K, Kind>, now: MonotonicTime) fa
   claim @runs.next_id == old @runs.next_id and identical(@failures, old @failures)
 
   hold = @hold_of(run)
-  @line.put(run.key, now, if hold.is_marked { :marked_during_run } else { :delay_ended })
+  if hold.is_marked {
+    @line.put(run.key, now, :marked_during_run)
+  } else if not hold.is_forgotten {
+    @line.put(run.key, now, :delay_ended)
+  }
+
   @runs.end(run.key)
 }
 

@@ -243,3 +243,16 @@ test "a first wait of zero or less is refused, and so is a longest wait below th
   expect Backoff(first: 2s, longest: 2s - 1us) fails :longest_below_first
   expect Backoff(first: 6m) fails :longest_below_first
 }
+
+test "nothing is kept of a forgotten key, wherever it was" {
+  var queue = Jobs.new()
+  queue.finish(start(edit queue, "a", at(0)), :failed("timeout", [:disk]), at(0))
+  run = start(edit queue, "a", at(1))
+  is_running = each(false, true)
+  if is_running { queue.forget("a") }
+  queue.finish(run, each(:later(0s), :later(1h), :park([:disk]), :failed("full", [:disk])), at(1))
+  if not is_running { queue.forget("a") }
+  expect queue.line.places.is_empty() and queue.line.keys().is_empty()
+  expect queue.parking.spots.is_empty() and queue.parking.waiting_for(:disk).is_empty()
+  expect queue.runs.holds.is_empty() and queue.failures.is_empty()
+}

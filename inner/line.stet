@@ -49,6 +49,12 @@ pub fn Line.put(edit self, take key: K, due: MonotonicTime, take note: Note) {
   _ = @order.put((due, ticket), key)
 }
 
+// Does nothing if the key isn't in line.
+pub fn Line.remove(edit self, key: K) {
+  place = @places.swap_remove(key) else return
+  _ = @order.remove((place.due, place.ticket))
+}
+
 // Removes the key at the front and returns it with its note, unless it isn't due yet.
 pub fn Line.pop_due(edit self, now: MonotonicTime) -> (K, Note)? {
   claim if result is some((key, note)) {

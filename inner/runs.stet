@@ -6,12 +6,14 @@ import sorted
 
 // The run hears the report that's numbered `first_report`, and all those after it. `is_retried`
 // says that one of its marks was a retry, which also skips the wait if the run fails.
+// `is_forgotten` says that the run's ending is to be ignored, and then only later marks are noted.
 pub data Hold {
   id: Int,
   since: MonotonicTime,
   first_report: Int,
   is_marked: Bool,
   is_retried: Bool,
+  is_forgotten: Bool,
 }
 
 pub type Runs<K: Key + Copy + Owned, Kind: Key + Copy + Owned> {
@@ -68,6 +70,7 @@ pub fn Runs.begin(edit self, take key: K, now: MonotonicTime) -> Int {
     first_report: @next_report,
     is_marked: false,
     is_retried: false,
+    is_forgotten: false,
   })
 
   id
@@ -93,6 +96,15 @@ pub fn Runs.mark(edit self, key: K, is_retry: Bool) -> Bool {
   hold.is_marked = true
   if is_retry { hold.is_retried = true }
   true
+}
+
+// Drops the marks on the key's run, and notes that it was forgotten. Does nothing if the key isn't
+// running.
+pub fn Runs.forget(edit self, key: K) {
+  edit hold = @holds.get(key) else return
+  hold.is_marked = false
+  hold.is_retried = false
+  hold.is_forgotten = true
 }
 
 // Notes an event for every run that's in progress.
