@@ -21,6 +21,7 @@ type Model {
   rows: List<(Name, Place)> = [],
   errors: List<(Name, Text)> = [],  // Every failure since its key last gave another answer.
   retried: Set<Name> = Set(),  // The keys that were retried now since they were last given out.
+  forgotten: Set<Name> = Set(),  // And those that were forgotten since then.
 }
 
 // The waits after one failure, two, and any more.
@@ -60,6 +61,16 @@ fn Model.retry_now(edit self, name: Name, now: MonotonicTime) {
   if @place(name) is some(:retry_at(time, _)) and time > now { @move(name, :due(now, :marked)) }
 }
 
+fn Model.forget(edit self, name: Name) {
+  @errors.retain(error => error.0 != name)
+  @retried.swap_remove(name)
+  @forgotten.add(name)
+  @rows.retain(row => row.0 != name or row.1 is :held(_, _, _))
+  for edit row in @rows {
+    if row.0 == name and row.1 is :held(since, _, events) { row.1 = :held(since, false, events) }
+  }
+}
+
 fn Model.report(edit self, event: Event, now: MonotonicTime) {
   for edit row in @rows {
     if row.1 is :held(since, is_marked, events) {
@@ -96,10 +107,13 @@ fn Model.next(edit self, now: MonotonicTime) -> (Name, Reason<Event>)? {
   if time > now { return none }
   @move(name, :held(now, false, Set()))
   @retried.swap_remove(name)
+  @forgotten.swap_remove(name)
   (name, reason)
 }
 
-fn Model.finish(edit self, name: Name, outcome: Outcome<Event>, now: MonotonicTime) {
+fn Model.finish(edit self, name: Name, answer: Outcome<Event>, now: MonotonicTime) {
+  // An answer that's ignored asks for nothing, as `done` does.
+  outcome: Outcome<Event> = if @forgotten.has(name) { :done } else { answer }
   some(:held(_, is_marked, events)) = @place(name) else panic("the test only finishes held keys")
   if outcome is not :failed(_, _) {
     @errors.retain(error => error.0 != name)
@@ -161,6 +175,7 @@ fn Model.explain_all(self, now: MonotonicTime) -> List<(Name, Status<Event>)> {
 type Step =
   | mark(Name)
   | retry_now(Name)
+  | forget(Name)
   | report(Event)
   | next
   | done(u8)
@@ -199,6 +214,10 @@ fn Trial.take_step(edit self, step: Step) {
     :retry_now(name) => {
       @queue.retry_now(name, @now)
       @model.retry_now(name, @now)
+    }
+    :forget(name) => {
+      @queue.forget(name)
+      @model.forget(name)
     }
     :report(event) => {
       @queue.report(event, @now)
@@ -241,7 +260,7 @@ test "it still agrees over a long history" (seed: u8) {
   var trial = Trial(), rng = random.new(seed)
   for _ in 0..400 {
     pick = u8(rng.below(256))
-    trial.take_step(match rng.below(17) {
+    trial.take_step(match rng.below(18) {
       0 | 1 => :mark(Name.all[rng.below(4)])
       2 => :report(Event.all[rng.below(3)])
       3..=5 => :next
@@ -251,6 +270,7 @@ test "it still agrees over a long history" (seed: u8) {
       10 => :finish_again(pick)
       11..=13 => :failed(pick, List.filled_by(rng.below(4), _ => Event.all[rng.below(3)]))
       14 => :retry_now(Name.all[rng.below(4)])
+      15 => :forget(Name.all[rng.below(4)])
       else => :wait(rng.below(5) - 1)
     })
   }
