@@ -67,6 +67,11 @@ pub fn SharedQueue.retry_now(edit self, take key: K) uses Clock, tasks {
   @changed.wake_all()
 }
 
+pub fn SharedQueue.forget(edit self, key: K) uses tasks {
+  @queue.forget(key)
+  @changed.wake_all()
+}
+
 pub fn SharedQueue.report(edit self, kind: Kind) uses Clock, tasks {
   @queue.report(kind, Clock.monotonic())
   @changed.wake_all()

@@ -102,7 +102,7 @@ MarkAfterLook is Jobs {
     offer
   }
 
-  forward mark, retry_now, report, explain, explain_all, close, progress, changed_key
+  forward mark, retry_now, forget, report, explain, explain_all, close, progress, changed_key
   forward handle_permit, finish, finish_stopped_runs
 }
 
@@ -329,4 +329,95 @@ test "a run that a limit stops has failed, and its delay can be more than the lo
     failures = Failures { count: 1, message: "the work ran out of memory" }
     expect Jobs.explain("a") == :backing_off(BackingOff { left: 10s, failures, kinds: [] })
   }
+}
+
+test "a wait to settle returns as soon as a failing key is forgotten" {
+  with_pool(
+    1,
+    _ => :failed("timeout", []),
+    () => {
+      began = Clock.monotonic()
+      Jobs.mark("a")
+      _ = tasks.all(
+        () => {
+          expect wait_until_settled(Jobs, timeout: 60s)
+          expect Clock.monotonic() - began == 5s
+        },
+        () => {
+          pause(5s)
+          Jobs.forget("a")
+        },
+      )
+    },
+  )
+
+  expect Runs.entries().map(entry => entry.2 * 1ms) == [0s, 1s, 3s]
+}
+
+test "work that forgets its own key and then panics isn't run again" {
+  sim.allow_panics(1)
+  with_pool(
+    2,
+    run => {
+      Jobs.forget(run.key)
+      panic("a bug")
+    },
+    () => {
+      Jobs.mark("a")
+      expect wait_until_settled(Jobs, timeout: 1ms)
+      expect Jobs.explain("a") == :idle
+    },
+  )
+
+  expect Runs.entries() == [("a", :marked, 0)]
+}
+
+test "a forgotten key whose run is canceled is only left for the next pool if it's marked again" {
+  sim.set_max_delay(0ms)
+  is_marked_again = each(false, true)
+  Jobs.mark("a")
+  _ = tasks.within(100ms, () => serve(Jobs, 2, run => {
+    Jobs.forget(run.key)
+    if is_marked_again { Jobs.mark(run.key) }
+    take_a_second(run)
+  }))
+
+  expect (Jobs.explain("a") == :idle) == not is_marked_again
+  with_pool(1, _ => :done, () => {})
+  expect Runs.entries() == if is_marked_again { [("a", :marked_during_run, 100)] } else { [] }
+}
+
+test "a forgotten run goes on, and both a new mark and a wait to settle wait for its end" {
+  sim.allow_panics(1)
+  (is_marked_again, panics) = (each(false, true), each(false, true))
+  with_pool(
+    2,
+    run => {
+      expect run.failure_count == 0
+      if run.reason is not :marked { return :done }
+      pause(1s)
+      if panics { panic("a bug") }
+      :failed("timeout", [])
+    },
+    () => {
+      began = Clock.monotonic()
+      Jobs.mark("a")
+      pause(100ms)
+      Jobs.forget("a")
+      if is_marked_again { Jobs.mark("a") }
+      expect wait_until_settled(Jobs)
+      expect Clock.monotonic() - began == 1s
+    },
+  )
+
+  expect Runs.entries()[1..] == if is_marked_again { [("a", :marked_during_run, 1000)] } else { [] }
+}
+
+test "a closed queue still forgets a key" {
+  Jobs.mark("a")
+  Jobs.close()
+  expect not wait_until_settled(Jobs)
+  Jobs.forget("a")
+  expect wait_until_settled(Jobs)
+  expect Jobs.explain_all().is_empty()
 }
