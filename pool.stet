@@ -11,6 +11,7 @@ pub module
 
 import semaphore { Semaphore }
 import tasks
+import ./inner/line { Line }
 import ./workqueue { Backoff, Outcome, Queue, Run, Status, default_backoff }
 
 // Its methods are a Queue's, and read the clock themselves.
@@ -19,8 +20,9 @@ pub port type SharedQueue<K: Key + Copy + Owned, Kind: Key + Copy + Owned> {
   changed: tasks.Notify,  // Pools with a free worker wait on this, as `wait_until_settled` does.
   is_closed: Bool,
   holders: Map<Int, Holder<K, Kind>>,  // By the run's id.
-  stopped: Deque<(MonotonicTime, Holder<K, Kind>)>,  // Each with the end of its retry delay.
-  cleaning_up: List<Holder<K, Kind>>,  // Stopped ones whose cleanups have outlasted that delay.
+  stopped: Map<K, Holder<K, Kind>>,    // Those that are waiting out their retry delay.
+  retry_delays: Line<K, ()>,           // The same keys, by when that ends.
+  cleaning_up: List<Holder<K, Kind>>,  // Stopped ones that only wait for their cleanups.
   retry_after_panic: Duration,
   ends_seen: Int,  // What `tasks.end_wake_count` was when the holders were last checked.
 }
@@ -50,7 +52,8 @@ pub fn new<K: Key + Copy + Owned, Kind: Key + Copy + Owned>(
     changed: tasks.Notify.new(),
     is_closed: false,
     holders: Map(),
-    stopped: Deque(),
+    stopped: Map(),
+    retry_delays: Line.new(),
     cleaning_up: [],
     retry_after_panic,
     ends_seen: tasks.end_wake_count(),
@@ -67,8 +70,13 @@ pub fn SharedQueue.retry_now(edit self, take key: K) uses Clock, tasks {
   @changed.wake_all()
 }
 
-pub fn SharedQueue.forget(edit self, key: K) uses tasks {
+pub fn SharedQueue.forget(edit self, key: K) uses Clock, tasks {
   @queue.forget(key)
+  if @stopped.swap_remove(key) is some(holder) {
+    @retry_delays.remove(key)
+    @finish_once_cleaned_up(holder)
+  }
+
   @changed.wake_all()
 }
 
@@ -192,7 +200,11 @@ internal fn SharedQueue.progress(edit self) -> Progress uses Clock, tasks {
     return :settled
   }
 
-  if @is_closed { :closed_with_work_left } else { :busy }
+  if not @is_closed { return :busy }
+
+  // A forgotten run that's cleaning up may be all that's left, and it needs no worker to end.
+  if @cleaning_up.any(holder => @queue.was_forgotten_during_run(holder.run.key)) { return :busy }
+  :closed_with_work_left
 }
 
 internal fn SharedQueue.changed_key(self) -> tasks.Notify { @changed }
@@ -214,7 +226,7 @@ internal fn SharedQueue.start(edit self) -> Offer<K, Kind> uses Clock, tasks {
   }
 
   key_due = @queue.next_due() else (now + forever)
-  :wait((if @stopped.first() is some((due, _)) { min(due, key_due) } else { key_due }) - now)
+  :wait((if @retry_delays.first_due() is some(due) { min(due, key_due) } else { key_due }) - now)
 }
 
 internal fn SharedQueue.handle_permit(
@@ -234,8 +246,8 @@ internal fn SharedQueue.finish(edit self, run: Run<K, Kind>, take ending: Ending
 }
 
 // Takes back the keys of pools that were stopped. Such a run keeps its key, even against a mark,
-// until the retry delay has passed and its cleanups have ended. Its `end_wake` comes once at the
-// stop, and again after those cleanups.
+// until the retry delay has passed and its cleanups have ended. A forgotten key has no such delay.
+// The run's `end_wake` comes once at the stop, and again after those cleanups.
 internal fn SharedQueue.finish_stopped_runs(edit self) uses Clock, tasks {
   ends = tasks.end_wake_count()
   if ends != @ends_seen {
@@ -243,15 +255,22 @@ internal fn SharedQueue.finish_stopped_runs(edit self) uses Clock, tasks {
     for id in @holders.keys() {
       if not @holders[id].unit.has_ended() { continue }
       holder = @holders.swap_remove(id) else panic("the id was just listed")
-      @stopped.push_back((Clock.monotonic() + @retry_after_panic, holder))
+      key = holder.run.key
+      if @queue.was_forgotten_during_run(key) {
+        @cleaning_up.push(holder)
+      } else {
+        @retry_delays.put(key, Clock.monotonic() + @retry_after_panic, ())
+        @stopped.put(key, holder)
+      }
+
       @changed.wake_all()
     }
 
     for holder in take replace(edit @cleaning_up, []) { @finish_once_cleaned_up(holder) }
   }
 
-  while @stopped.first() is some((due, _)) and due <= Clock.monotonic() {
-    (_, holder) = @stopped.pop_front() else panic("it has a first item")
+  while not @stopped.is_empty() and @retry_delays.pop_due(Clock.monotonic()) is some((key, _)) {
+    holder = @stopped.swap_remove(key) else panic("a key with a retry delay was stopped")
     @finish_once_cleaned_up(holder)
   }
 }

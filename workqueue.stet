@@ -328,6 +328,11 @@ internal fn Queue.give_back(edit self, run: Run<K, Kind>, now: MonotonicTime) fa
   @runs.end(run.key)
 }
 
+// Whether the key is running, and has been forgotten since that run began.
+internal fn Queue.was_forgotten_during_run(self, key: K) -> Bool {
+  @runs.holds.get(key) is some(hold) and hold.is_forgotten
+}
+
 fn Queue.hold_of(self, run: Run<K, Kind>) -> Hold {
   hold = @runs.holds.get(run.key) else fail NotRunning {}
   if run.queue_id != @id or run.id != hold.id or run.began != hold.since { fail NotRunning {} }

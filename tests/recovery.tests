@@ -355,3 +355,64 @@ test "a live pool gets a stopped run's key on time, whoever else was waiting and
 
   expect Runs.entries().first_where(entry => entry.0 == "a") == ("a", free_at.ms())
 }
+
+// The pool is stopped at 1 s, and the retry delay would last until 4 s.
+test "a stopped run's key that's forgotten has no retry delay, and only waits for its cleanups" {
+  forgotten_at = each(500ms, 1200ms, 2s)
+  release_time = each(0s, 500ms, 4s)
+  (is_marked_again, is_closed) = each((false, false), (true, false), (false, true))
+  free_at = max(forgotten_at, 1s + release_time)
+  _ = tasks.all(
+    () => doomed_pool(["a"], 1s, _ => hold_resource_in(:the_run, release_time)),
+    () => {
+      pause(100ms)
+      serve_for_a_minute()
+    },
+    () => {
+      pause_until(forgotten_at)
+      if is_closed { Jobs.close() }
+      Jobs.forget("a")
+      if is_marked_again { Jobs.mark("a") }
+      expect pool.wait_until_settled(Jobs, timeout: 30s)
+      expect Runs.elapsed() == free_at
+      expect Jobs.explain("a") == :idle
+    },
+  )
+
+  expect Runs.entries()[0] == ("released", (1s + release_time).ms())
+  expect Runs.entries()[1..] == if is_marked_again { [("a", free_at.ms())] } else { [] }
+}
+
+test "a wait to settle that's already waiting for a stopped run returns when its key is forgotten" {
+  beside_doomed_pool(() => {
+    _ = tasks.all(
+      () => {
+        expect pool.wait_until_settled(Jobs, timeout: 30s)
+        expect Runs.elapsed() == 2s
+      },
+      () => {
+        pause_until(2s)
+        Jobs.forget("a")
+      },
+    )
+  })
+}
+
+test "forgetting one of a stopped pool's keys leaves the others' retry delays alone" {
+  is_noticed_first = each(false, true)
+  doomed_pool(["a", "b", "c"], stopped_at: 1s, never_answer)
+  if is_noticed_first { _ = Jobs.explain_all() }
+  Jobs.forget("b")
+  expect Jobs.explain_all().map(entry => entry.0) == ["a", "c"]
+  serve_for_a_minute()
+  expect Runs.entries().sorted() == [("a", 4000), ("c", 4000)]
+}
+
+test "a forgotten key's old retry delay doesn't cut short its next one" {
+  doomed_pool(["a"], stopped_at: 1s, never_answer)
+  expect Jobs.explain("a") is :running(_)
+  Jobs.forget("a")
+  doomed_pool(["a"], stopped_at: 2s, never_answer)
+  serve_for_a_minute()
+  expect Runs.entries() == [("a", 5000)]
+}
