@@ -130,15 +130,15 @@ test "every change is applied, in any order of cores" {
   expect_converged()
 }
 
-// Serves the queue or waits for it, until it's canceled, or stopped by a panic beside it.
-fn visit_briefly() {
+// Does the work until it's canceled, or stopped by a panic beside it.
+fn briefly(work: concurrent fn()) {
   if Sim.below(3) == 0 {
-    _ = tasks.within(Sim.below(6) * 1ms, serve_or_wait)
+    _ = tasks.within(Sim.below(6) * 1ms, work)
     return
   }
 
   tasks.isolated(() => {
-    _ = tasks.all(serve_or_wait, () => {
+    _ = tasks.all(work, () => {
       for _ in 0..3 { dawdle() }
       panic("a bug beside the pool")
     })
@@ -154,7 +154,7 @@ fn play_role_among_stops(role: Int) {
   if role < 2 {
     play_role(role)
   } else {
-    for _ in 0..2 { visit_briefly() }
+    for _ in 0..2 { briefly(serve_or_wait) }
   }
 }
 
@@ -224,5 +224,75 @@ test "a failed key waits for its event or its retry and misses neither, in any o
 
     expect_converged()
     expect not World.has_failed_twice()
+  }
+}
+
+// Name a never works, b only works once it's been made afresh, and c just waits for its gate.
+fn fail_until_replaced(run: Run<Name, Gate>) -> Outcome<Gate> {
+  version = World.enter(run.key)
+  _in_hand = InHand { name: run.key }
+  dawdle()
+  if version is some(seen) and run.failure_count == 0 {
+    World.apply(run.key, seen)
+    return :done
+  }
+
+  match run.key {
+    :a if Sim.below(2) == 0 => :park([])
+    :a | :b => :failed("broken", [])
+    :c => :park([:right])
+  }
+}
+
+fn try_and_forget(name: Name) {
+  for _ in 0..=Sim.below(3) {
+    Jobs.retry_now(name)
+    dawdle()
+  }
+
+  Jobs.forget(name)
+}
+
+fn replace_and_close() {
+  for name in [Name.b, Name.c] { World.change(name) }
+  _ = tasks.all(
+    () => try_and_forget(:a),
+    () => {
+      try_and_forget(:b)
+      World.open(:right)
+      World.change(:b)
+      Jobs.mark(:b)
+      Jobs.report(:right)
+    },
+    () => Jobs.mark(:c),
+  )
+
+  expect pool.wait_until_settled(Jobs, timeout: 1h)
+  Jobs.close()
+}
+
+fn play_role_among_forgettings(role: Int) {
+  match role {
+    0 => replace_and_close()
+    1 => pool.serve(Jobs, 2, fail_until_replaced)
+    else => for _ in 0..2 { briefly(() => pool.serve(Jobs, 2, fail_until_replaced)) }
+  }
+}
+
+// No wait ends by itself in time. So a key that outlived its forgetting, or that passed its
+// failures on, would be left in the queue.
+test "a forgotten key is gone or starts afresh though pools are stopped, in any order" {
+  sim.allow_panics(4)
+  uses_cores = each(false, true)
+  with Jobs = pool.new<Name, Gate>(5ms, Backoff(first: 24h, longest: 24h)) {
+    simulate(only: [], () => {
+      if uses_cores {
+        cores.each(4, play_role_among_forgettings)
+      } else {
+        tasks.each_index(4, play_role_among_forgettings)
+      }
+    })
+
+    expect_converged()
   }
 }
