@@ -105,6 +105,54 @@ fn one_key_that_always_fails() {
   check(queue.next_due() == now)
 }
 
+// The keys are forgotten in a scattered order, from each place in turn.
+fn forgetting_queue() {
+  now = Clock.monotonic()
+  var queue = Queue<Int, Event>.new()
+  for place in ["ready", "delayed", "parked", "failed", "running"] {
+    for key in 0..key_count { queue.mark(key, now) }
+    var runs = List<Run<Int, Event>>()
+    while place != "ready" and queue.next(now) is some(run) {
+      match place {
+        "delayed" => finish(edit queue, run, :later(1h), now)
+        "parked" => finish(edit queue, run, :park([:everyone, :only(run.key)]), now)
+        "failed" => finish(edit queue, run, :failed("timeout", [:everyone, :only(run.key)]), now)
+        else => runs.push(run)
+      }
+    }
+
+    timed("forget {place} keys", () => for n in 0..key_count { queue.forget(n * 7919 % key_count) })
+    for run in runs {
+      finish(edit queue, run, :failed("timeout", [:everyone]), now)
+    }
+
+    check(queue.explain_all(now).is_empty() and queue.next_due() is none)
+  }
+}
+
+// Every key and kind is new, and one key stays in line throughout. The limit on memory is too small
+// to keep even a number for each.
+fn keys_that_come_and_go() {
+  now = Clock.monotonic()
+  var queue = Queue<Int, Event>.new()
+  finish(edit queue, start(edit queue, -1, now), :failed("timeout", [:everyone]), now)
+  for key in 0..key_count {
+    run = start(edit queue, key, now)
+    if key % 5 == 0 { queue.forget(key) }
+    outcome: Outcome<Event> = match key % 4 {
+      0 => :later(0s)
+      1 => :later(1h)
+      2 => :park([:everyone, :only(key)])
+      else => :failed("timeout", [:everyone, :only(key)])
+    }
+
+    finish(edit queue, run, outcome, now)
+    if key % 5 != 0 { queue.forget(key) }
+  }
+
+  check(queue.explain_all(now).size == 1)
+}
+
 // The run needs every one of these events, so no sweep can forget any.
 fn one_long_run() {
   now = Clock.monotonic()
@@ -118,6 +166,12 @@ fn one_long_run() {
 // Stops a stage that should take a second or two, and would take minutes if a call scanned.
 fn with_cpu_limit(work: concurrent fn()) {
   tasks.isolated(limits: tasks.Limits { cpu: :total(30s) }, work) catch _ {
+    panic("a stage was stopped")
+  }
+}
+
+fn with_little_memory(work: concurrent fn()) {
+  tasks.isolated(limits: tasks.Limits { memory: 1 << 20 }, work) catch _ {
     panic("a stage was stopped")
   }
 }
@@ -187,6 +241,9 @@ fn every_call_in_a_crowd() {
     queue.retry_now(key, now)
     finish(edit queue, start(edit queue, key, now), :done, now)
     check(queue.explain(key, now) is :idle)
+    finish(edit queue, start(edit queue, key, now), :failed("timeout", [:everyone]), now)
+    queue.forget(key)
+    check(queue.explain(key, now) is :idle)
   }
 
   check(queue.explain_all(now).size == key_count)
@@ -214,14 +271,25 @@ fn shared_queue(core_count: Int, workers: pool.WorkerCount) {
   }
 }
 
+fn forget_in_shared_queue() {
+  with Jobs = pool.new<Int, Event>() {
+    timed("mark in a pool", () => for key in 0..key_count { Jobs.mark(key) })
+    timed("forget in a pool", () => for key in 0..key_count { Jobs.forget(key) })
+    check(pool.wait_until_settled(Jobs, timeout: 1s))
+  }
+}
+
 fn main() {
   plain_queue()
   with_cpu_limit(failing_queue)
   timed("fail one key a million times", () => with_cpu_limit(one_key_that_always_fails))
+  with_cpu_limit(forgetting_queue)
+  timed("make and forget a million keys", () => with_little_memory(keys_that_come_and_go))
   timed("every call in a crowd", () => with_cpu_limit(every_call_in_a_crowd))
   timed("report during one long run", one_long_run)
   timed("explain the runs that came after it", () => with_cpu_limit(explain_after_long_run))
   timed("200,000 runs by 8 workers", () => shared_queue(1, 8))
   timed("200,000 runs by 1,000 workers", () => shared_queue(1, 1000))
   timed("200,000 runs on 3 cores", () => shared_queue(3, 8))
+  with_cpu_limit(forget_in_shared_queue)
 }
