@@ -1,5 +1,8 @@
 // The package's rules, proved over any history of calls. A law about several calls is a function
 // that makes them. This file is only here for its proofs, and the package's users can't import it.
+//
+// Forgetting a key ends what the queue owes it. So a law that promises a key a run or a place only
+// holds while that key isn't forgotten, as its requirements say. Other keys may be.
 import ./workqueue { Outcome, Queue, Run }
 
 pub type Event = disk | node(Int)
@@ -12,18 +15,38 @@ pub data Call { action: Action, now: MonotonicTime }
 pub type Action =
   | mark(Text)
   | retry_now(Text)
+  | forget(Text)
   | report(Event)
   | next
   | finish(Job, Outcome<Event>, Duration)
   | give_back(Job)
 
+// Whether a call could move a key that isn't running, other than by giving it out.
+spec fn concerns(call: Call, queue: Jobs, key: Text) -> Bool {
+  match call.action {
+    :mark(other) =>
+      other == key and not queue.is_backing_off(key, call.now) and not queue.is_ready(key, call.now)
+    :retry_now(other) | :forget(other) => other == key
+    :report(event) => queue.has_named(key, event)
+    else => false
+  }
+}
+
 // Makes a call, and returns the run that it started, if any.
 fn make(edit queue: Jobs, call: Call) -> Job? {
   claim if result is some(run) { (old queue).is_ready(run.key, call.now) }
 
+  // This spares each law below a long search through the kinds of call.
+  claim every key: Text {
+    if not (old queue).is_running(key) and not concerns(call, old queue, key) {
+      queue.keeps(old queue, key) or (result is some(run) and run.key == key)
+    }
+  }
+
   match call.action {
     :mark(key) => queue.mark(key, call.now)
     :retry_now(key) => queue.retry_now(key, call.now)
+    :forget(key) => queue.forget(key)
     :report(event) => queue.report(event, call.now)
     :next => return queue.next(call.now)
     :finish(run, outcome, min_backoff) => queue.finish(
@@ -54,23 +77,38 @@ fn never_retries(calls: [Call], key: Text) -> Bool {
   not calls.any(call => call.action is :retry_now(other) and other == key)
 }
 
+fn never_forgets(calls: [Call], key: Text) -> Bool {
+  not calls.any(call => call.action is :forget(other) and other == key)
+}
+
+// Whether the run's key hasn't been forgotten since it began, and isn't by these calls.
+spec fn is_remembered(queue: Jobs, run: Job, calls: [Call]) -> Bool {
+  not queue.was_forgotten_during_run(run.key) and never_forgets(calls, run.key)
+}
+
 fn never_reports(calls: [Call], event: Event) -> Bool {
   not calls.any(call => call.action is :report(other) and other == event)
 }
 
 // Makes the calls that come while a run is in progress, and returns how many of them were given its
-// key. Nobody else gets the key, and the run neither forgets nor invents a mark, a retry or an
-// event.
+// key. Nobody else gets the key, even if it's forgotten. The run never invents a mark, a retry or
+// an event, and loses none, except that forgetting its key drops the marks and retries.
 pub fn while_running(edit queue: Jobs, run: Job, calls: [Call]) -> Int {
   proved require queue.is_current(run) and never_finishes(calls, run)
 
   claim result == 0 and queue.is_current(run)
-  claim queue.backoff == (old queue).backoff and queue.keeps_failures(old queue, run.key)
-  claim if (old queue).was_retried_during_run(run.key) or never_retries(calls, run.key) {
-    queue.was_retried_during_run(run.key) == (old queue).was_retried_during_run(run.key)
+  claim queue.backoff == (old queue).backoff
+  claim if never_forgets(calls, run.key) {
+    queue.keeps_failures(old queue, run.key)
+      and queue.was_forgotten_during_run(run.key) == (old queue).was_forgotten_during_run(run.key)
+      and (queue.was_retried_during_run(run.key) or not (old queue).was_retried_during_run(run.key))
+      and (queue.was_marked_during_run(run.key) or not (old queue).was_marked_during_run(run.key))
   }
 
-  claim if (old queue).was_marked_during_run(run.key) { queue.was_marked_during_run(run.key) }
+  claim if never_retries(calls, run.key) and queue.was_retried_during_run(run.key) {
+    (old queue).was_retried_during_run(run.key)
+  }
+
   claim if never_marks(calls, run.key) and queue.was_marked_during_run(run.key) {
     (old queue).was_marked_during_run(run.key)
   }
@@ -88,12 +126,19 @@ pub fn while_running(edit queue: Jobs, run: Job, calls: [Call]) -> Int {
   var times_given = 0
   for call in calls {
     invariant times_given == 0 and queue.is_current(run)
-    invariant queue.backoff == (old queue).backoff and queue.keeps_failures(old queue, run.key)
-    invariant if (old queue).was_retried_during_run(run.key) or never_retries(calls, run.key) {
-      queue.was_retried_during_run(run.key) == (old queue).was_retried_during_run(run.key)
+    invariant queue.backoff == (old queue).backoff
+    invariant if never_forgets(calls, run.key) {
+      queue.keeps_failures(old queue, run.key)
+        and queue.was_forgotten_during_run(run.key) == (old queue).was_forgotten_during_run(run.key)
+        and (queue.was_retried_during_run(run.key)
+          or not (old queue).was_retried_during_run(run.key))
+        and (queue.was_marked_during_run(run.key) or not (old queue).was_marked_during_run(run.key))
     }
 
-    invariant if (old queue).was_marked_during_run(run.key) { queue.was_marked_during_run(run.key) }
+    invariant if never_retries(calls, run.key) and queue.was_retried_during_run(run.key) {
+      (old queue).was_retried_during_run(run.key)
+    }
+
     invariant if never_marks(calls, run.key) and queue.was_marked_during_run(run.key) {
       (old queue).was_marked_during_run(run.key)
     }
@@ -125,6 +170,7 @@ pub fn mark_during_run(
   now: MonotonicTime,
 ) {
   proved require queue.is_current(run) and never_finishes(calls, run)
+  proved require never_forgets(calls, run.key)
 
   claim succeeds
     and queue.is_ready(
@@ -160,6 +206,7 @@ pub fn event_before_parking(
   now: MonotonicTime,
 ) {
   proved require queue.is_current(run) and never_finishes(calls, run) and kinds.has(event)
+  proved require is_remembered(queue, run, calls)
 
   claim succeeds and queue.is_ready(run.key, now)
 
@@ -183,7 +230,7 @@ pub fn event_after_parking(
   calls: [Call],
   now: MonotonicTime,
 ) -> Bool {
-  proved require queue.is_parked_on(key, event)
+  proved require queue.is_parked_on(key, event) and never_forgets(calls, key)
 
   claim result or is_ready_by_latest(queue, key, calls, now)
   claim if calls.all(call => call.now <= now) { result or queue.is_ready(key, now) }
@@ -213,13 +260,20 @@ pub fn while_parked(
     not queue.heard_during_run(run.key, kind) and never_reports(calls, kind)
   }
 
-  claim succeeds and not result and queue.is_parked(run.key)
-  claim every event: Event { queue.is_parked_on(run.key, event) == kinds.has(event) }
+  spec is_kept = is_remembered(old queue, run, calls)
+
+  claim succeeds and not result
+  claim if is_kept {
+    queue.is_parked(run.key)
+      and every event: Event { queue.is_parked_on(run.key, event) == kinds.has(event) }
+  }
 
   queue.finish(run, :park(kinds), now)
   for call in calls {
-    invariant queue.is_parked(run.key)
-    invariant every event: Event { queue.is_parked_on(run.key, event) == kinds.has(event) }
+    invariant queue.is_parked(run.key) or (not is_kept and queue.is_idle(run.key))
+    invariant every event: Event {
+      if queue.is_parked(run.key) { queue.has_named(run.key, event) == kinds.has(event) }
+    }
 
     if make(edit queue, call) is some(other) and other.key == run.key { return true }
   }
@@ -240,12 +294,14 @@ pub fn while_delayed(
   proved require not queue.was_marked_during_run(run.key) and never_marks(calls, run.key)
 
   spec due = now + max(delay, 0s)
+  spec is_kept = is_remembered(old queue, run, calls)
 
-  claim succeeds and if result is some(time) { time >= due } else { queue.due(run.key) == due }
+  claim succeeds and if result is some(time) { time >= due }
+  claim if succeeds and result is none and is_kept { queue.due(run.key) == due }
 
   queue.finish(run, :later(delay), now)
   for call in calls {
-    invariant queue.is_delayed_until(run.key, due)
+    invariant queue.is_delayed_until(run.key, due) or (not is_kept and queue.is_idle(run.key))
 
     if make(edit queue, call) is some(other) and other.key == run.key { return call.now }
   }
@@ -267,6 +323,7 @@ pub fn while_backing_off(
   calls: [Call],
 ) -> MonotonicTime? {
   proved require queue.is_current(run) and never_finishes(during, run)
+  proved require is_remembered(queue, run, during) and never_forgets(calls, run.key)
   proved require not queue.was_retried_during_run(run.key)
   proved require never_retries(during, run.key) and never_retries(calls, run.key)
   proved require every kind in kinds {
@@ -298,7 +355,7 @@ pub fn while_backing_off(
   none
 }
 
-// Nothing that anyone does can lose a failed key, put it off past the longest wait, or change its
+// Nothing but forgetting can lose a failed key, put it off past the longest wait, or change its
 // count before it runs again. This returns that run, if it has begun.
 pub fn after_failing(
   edit queue: Jobs,
@@ -309,7 +366,7 @@ pub fn after_failing(
   now: MonotonicTime,
   calls: [Call],
 ) -> Job? {
-  proved require queue.is_current(run)
+  proved require queue.is_current(run) and is_remembered(queue, run, calls)
 
   spec count = (old queue).failure_count(run.key) + 1
   spec latest = now + max((old queue).backoff.longest, min_backoff)
@@ -353,7 +410,7 @@ pub fn cure_before_failing(
   now: MonotonicTime,
 ) {
   proved require queue.is_current(run) and never_finishes(calls, run)
-  proved require is_cure(cure, run.key, kinds)
+  proved require is_cure(cure, run.key, kinds) and is_remembered(queue, run, calls)
 
   claim succeeds and queue.is_ready(run.key, now)
 
@@ -376,6 +433,7 @@ pub fn cure_after_failing(
   latest: MonotonicTime,
 ) -> Bool {
   proved require queue.is_current(run) and is_cure(cure, run.key, kinds)
+  proved require is_remembered(queue, run, calls)
   proved require max(now, cure.now) <= latest and every call in calls { call.now <= latest }
 
   claim succeeds and (result or queue.is_ready(run.key, latest))
@@ -395,7 +453,7 @@ pub fn cure_after_failing(
 
 // A key that's ready stays ready until a worker is given it, which this returns true for.
 pub fn while_ready(edit queue: Jobs, key: Text, now: MonotonicTime, calls: [Call]) -> Bool {
-  proved require queue.is_ready(key, now)
+  proved require queue.is_ready(key, now) and never_forgets(calls, key)
 
   claim result or queue.is_ready(key, now)
 
@@ -411,6 +469,7 @@ pub fn while_ready(edit queue: Jobs, key: Text, now: MonotonicTime, calls: [Call
 // Nobody jumps the line, or can starve a key by rerunning. This returns the keys that are given out
 // while one waits its turn. Each was ahead of it from the start, and none is given out twice.
 pub fn while_in_line(edit queue: Jobs, key: Text, calls: [Call]) -> List<Text> {
+  proved require never_forgets(calls, key)
   proved require every call in calls { queue.is_ready(key, call.now) }
 
   claim queue.is_running(key) or queue.keeps_place(old queue, key)

@@ -83,6 +83,11 @@ pub spec fn Queue.is_idle(self, key: K) -> Bool {
   not @is_running(key) and @due(key) is none and not @is_parked(key)
 }
 
+// Whether a key is idle, or is only held by a forgotten run and hasn't been marked since.
+pub spec fn Queue.is_gone(self, key: K) -> Bool {
+  @is_idle(key) or (@was_forgotten_during_run(key) and not @was_marked_during_run(key))
+}
+
 // Whether a key has the same place in line as before, with the same reason, if it had one.
 pub spec fn Queue.keeps_place(self, before: Queue<K, Kind>, key: K) -> Bool {
   identical(@line.places.get(key), before.line.places.get(key))

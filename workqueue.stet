@@ -31,6 +31,7 @@ pub type Queue<K: Key + Copy + Owned, Kind: Key + Copy + Owned> {
     if @line.places.get(key) is some(place) { place.note is :backoff_ended }
   }
   claim every key, _ in @failures { @runs.holds.has(key) or @line.places.has(key) }
+  claim every key, _ in @failures { not @was_forgotten_during_run(key) }
   claim every method { @id == old @id and @backoff == old @backoff }
 
 // What a worker says at the end of a run.
@@ -128,6 +129,20 @@ pub fn Queue.retry_now(edit self, take key: K, now: MonotonicTime) {
 // progress keeps its hold until it's finished, so that no second worker gets the key if it's marked
 // again, but that run's ending is ignored.
 pub fn Queue.forget(edit self, key: K) {
+  claim @is_gone(key) and not @failures.has(key)
+  claim if (old @runs.holds).get(key) is some(hold) {
+    @runs.holds.get(key) == Hold { ..hold, is_marked: false, is_retried: false, is_forgotten: true }
+      and every kind: Kind {
+        @heard_during_run(key, kind) == (old self).heard_during_run(key, kind)
+      }
+  } else {
+    @is_idle(key)
+  }
+
+  claim if (old self).is_idle(key) { @keeps(old self, key) }
+  claim every other: K { other == key or @keeps(old self, other) }
+  claim @runs.next_id == old @runs.next_id
+
   @failures.swap_remove(key)
   @parking.remove(key)
   @line.remove(key)
@@ -215,6 +230,7 @@ pub fn Queue.next(edit self, now: MonotonicTime) -> Run<K, Kind>? {
       and run.failure_count == @failure_count(run.key)
       and not @was_marked_during_run(run.key)
       and not @was_retried_during_run(run.key)
+      and not @was_forgotten_during_run(run.key)
       and every kind: Kind { not @heard_during_run(run.key, kind) }
   }
 
@@ -251,6 +267,8 @@ pub fn Queue.finish(
   claim if fails { identical(self, old self) } else { @has_ended(run) and not @is_running(run.key) }
   claim if succeeds {
     match old outcome {
+      _ if (old self).is_gone(run.key) => @is_idle(run.key)
+      _ if (old self).was_forgotten_during_run(run.key) => @due(run.key) == now
       :failed(_, _) if (old self).was_retried_during_run(run.key) => @due(run.key) == now
       :failed(_, kinds) if kinds.any(kind => (old self).heard_during_run(run.key, kind)) =>
         @due(run.key) == now
@@ -270,6 +288,7 @@ pub fn Queue.finish(
 
   claim if succeeds {
     match old outcome {
+      _ if (old self).was_forgotten_during_run(run.key) => not @failures.has(run.key)
       :failed(message, _) => @failures.get(run.key) is some(failures)
         and failures.count == (old self).failure_count(run.key) + 1
         and failures.message == message
@@ -314,7 +333,14 @@ pub fn Queue.finish(
 internal fn Queue.give_back(edit self, run: Run<K, Kind>, now: MonotonicTime) fails NotRunning {
   claim fails == not (old self).is_current(run)
   claim if fails { identical(self, old self) } else { @has_ended(run) and not @is_running(run.key) }
-  claim if succeeds { @due(run.key) == now and @is_last_of_its_time(run.key) }
+  claim if succeeds {
+    if (old self).is_gone(run.key) {
+      @is_idle(run.key)
+    } else {
+      @due(run.key) == now and @is_last_of_its_time(run.key)
+    }
+  }
+
   claim every other: K { other == run.key or @keeps(old self, other) }
   claim @runs.next_id == old @runs.next_id and identical(@failures, old @failures)
 

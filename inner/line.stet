@@ -51,6 +51,11 @@ pub fn Line.put(edit self, take key: K, due: MonotonicTime, take note: Note) {
 
 // Does nothing if the key isn't in line.
 pub fn Line.remove(edit self, key: K) {
+  claim not @places.has(key)
+  claim every other: K {
+    other == key or identical(@places.get(other), (old @places).get(other))
+  }
+
   place = @places.swap_remove(key) else return
   _ = @order.remove((place.due, place.ticket))
 }

@@ -59,6 +59,7 @@ pub fn Runs.begin(edit self, take key: K, now: MonotonicTime) -> Int {
     and hold.since == now
     and not hold.is_marked
     and not hold.is_retried
+    and not hold.is_forgotten
   claim every kind: Kind { not @has_heard(key, kind) }
   claim every other: K { other == key or @keeps(old self, other) }
 
@@ -101,6 +102,16 @@ pub fn Runs.mark(edit self, key: K, is_retry: Bool) -> Bool {
 // Drops the marks on the key's run, and notes that it was forgotten. Does nothing if the key isn't
 // running.
 pub fn Runs.forget(edit self, key: K) {
+  claim if (old @holds).get(key) is some(hold) {
+    @holds.get(key) == Hold { ..hold, is_marked: false, is_retried: false, is_forgotten: true }
+  } else {
+    not @holds.has(key)
+  }
+
+  claim @next_id == old @next_id
+  claim every kind: Kind { @has_heard(key, kind) == (old self).has_heard(key, kind) }
+  claim every other: K { other == key or @keeps(old self, other) }
+
   edit hold = @holds.get(key) else return
   hold.is_marked = false
   hold.is_retried = false
