@@ -69,9 +69,11 @@ fn is_same_run(a: Job, b: Job) -> Bool {
   a.queue_id == b.queue_id and a.key == b.key and a.id == b.id and a.began == b.began
 }
 
-fn never_marks(calls: [Call], key: Text) -> Bool {
-  not calls.any(call => call.action is :mark(other) | :retry_now(other) and other == key)
+fn is_mark(call: Call, key: Text) -> Bool {
+  call.action is :mark(other) | :retry_now(other) and other == key
 }
+
+fn never_marks(calls: [Call], key: Text) -> Bool { not calls.any(call => is_mark(call, key)) }
 
 fn never_retries(calls: [Call], key: Text) -> Bool {
   not calls.any(call => call.action is :retry_now(other) and other == key)
@@ -98,6 +100,7 @@ pub fn while_running(edit queue: Jobs, run: Job, calls: [Call]) -> Int {
 
   claim result == 0 and queue.is_current(run)
   claim queue.backoff == (old queue).backoff
+  claim if (old queue).was_forgotten_during_run(run.key) { queue.was_forgotten_during_run(run.key) }
   claim if never_forgets(calls, run.key) {
     queue.keeps_failures(old queue, run.key)
       and queue.was_forgotten_during_run(run.key) == (old queue).was_forgotten_during_run(run.key)
@@ -127,6 +130,10 @@ pub fn while_running(edit queue: Jobs, run: Job, calls: [Call]) -> Int {
   for call in calls {
     invariant times_given == 0 and queue.is_current(run)
     invariant queue.backoff == (old queue).backoff
+    invariant if (old queue).was_forgotten_during_run(run.key) {
+      queue.was_forgotten_during_run(run.key)
+    }
+
     invariant if never_forgets(calls, run.key) {
       queue.keeps_failures(old queue, run.key)
         and queue.was_forgotten_during_run(run.key) == (old queue).was_forgotten_during_run(run.key)
@@ -497,7 +504,7 @@ pub fn while_in_line(edit queue: Jobs, key: Text, calls: [Call]) -> List<Text> {
 pub fn while_idle(edit queue: Jobs, key: Text, calls: [Call]) -> Bool {
   proved require queue.is_idle(key) and never_marks(calls, key)
 
-  claim not result
+  claim not result and queue.is_idle(key)
 
   for call in calls {
     invariant queue.is_idle(key)
@@ -506,6 +513,76 @@ pub fn while_idle(edit queue: Jobs, key: Text, calls: [Call]) -> Bool {
   }
 
   false
+}
+
+// Wherever a key was, nobody is given it between its forgetting and its next mark, and it's idle
+// once no run holds it. This returns true if someone was given it.
+pub fn while_forgotten(edit queue: Jobs, key: Text, calls: [Call]) -> Bool {
+  proved require never_marks(calls, key)
+
+  claim not result and (queue.is_idle(key) or queue.is_running(key))
+
+  queue.forget(key)
+  for call in calls {
+    invariant queue.is_gone(key)
+
+    if make(edit queue, call) is some(run) and run.key == key { return true }
+  }
+
+  false
+}
+
+// A key's first run after its forgetting is told of no failures, even if an older run failed in
+// between. This returns that run, if it has begun.
+pub fn first_run_after_forgetting(edit queue: Jobs, key: Text, calls: [Call]) -> Job? {
+  claim if result is some(run) { run.failure_count == 0 }
+
+  queue.forget(key)
+  for call in calls {
+    invariant queue.failure_count(key) == 0
+    invariant if queue.is_running(key) { queue.was_forgotten_during_run(key) }
+
+    if make(edit queue, call) is some(run) and run.key == key { return run }
+  }
+
+  none
+}
+
+// A new thing never waits for an old one's delay, parking or backoff, or gets its place in line.
+pub fn mark_after_forgetting(edit queue: Jobs, key: Text, calls: [Call], mark: Call) {
+  proved require not queue.is_running(key) and never_marks(calls, key)
+  proved require is_mark(mark, key)
+
+  claim queue.due(key) == mark.now and queue.is_last_of_its_time(key)
+
+  queue.forget(key)
+  _ = while_idle(edit queue, key, calls)
+  _ = make(edit queue, mark)
+}
+
+// Nor is its mark lost or put off by the old one's run, however that ends.
+pub fn mark_during_forgotten_run(
+  edit queue: Jobs,
+  run: Job,
+  before: [Call],
+  mark: Call,
+  after: [Call],
+  outcome: Outcome<Event>,
+  min_backoff: Duration,
+  now: MonotonicTime,
+) {
+  proved require queue.is_current(run)
+    and never_finishes(before, run)
+    and never_finishes(after, run)
+  proved require is_mark(mark, run.key) and never_forgets(after, run.key)
+
+  claim succeeds and queue.due(run.key) == now and queue.is_last_of_its_time(run.key)
+
+  queue.forget(run.key)
+  _ = while_running(edit queue, run, before)
+  _ = make(edit queue, mark)
+  _ = while_running(edit queue, run, after)
+  queue.finish(run, outcome, now, min_backoff)
 }
 
 // A worker can't end someone else's run by finishing its own a second time.
