@@ -7,7 +7,8 @@
 
 ## Rules that must always hold
 Retry now counts as a mark in all of these, except where rule 8 tells them apart. Forgetting a key is
-the one exception to rules 2, 3, 5, 8 and 9, and only for what came before the forgetting.
+the one exception to rules 2, 3, 5, 8 and 9. It ends what the queue owed that key, and the rules
+apply again from its next mark.
 1. A key is never held by two workers.
 2. Marking a key during its run causes exactly one more run, however often it's marked. If the run
    fails, its retry is that run.

@@ -3,8 +3,9 @@ A work queue for programs that keep things in a desired state. You mark a key wh
 attention, and workers take the keys in turn. A worker can finish a key, ask to see it later, park
 it with the kinds of event that might unblock it, or say that it failed. The queue merges repeated
 marks, reruns a key that was marked during its own run, remembers the events that came during a run,
-backs off from keys that keep failing, and can say where every key is waiting. It's all kept in
-memory, so mark every key when your program starts.
+backs off from keys that keep failing, and can say where every key is waiting. When a thing is
+deleted, you tell the queue to forget its key. It's all kept in memory, so mark every key when your
+program starts.
 
 Add it to a program with `stet add PATH/TO/THIS/FOLDER acme/workqueue`. To use the pool, also write
 `may use Clock, tasks` below its entry in package.stet.
@@ -81,6 +82,19 @@ This is the same in a pool and in a loop of your own.
 - An explanation gives the count and the last message, as in
   `backing off for another 2s, or until network_up; 2 failures, most recently "timeout"`.
 
+## When a thing is gone
+Call `forget(key)`, on a pool's queue or on a `Queue`. It works wherever the key is, and after
+`close()`. The rules above give way to it.
+- It drops the key's place in line, its delay, parking or backoff, its failures, and the marks and
+  retries that were made so far. The key is idle, and a later mark starts it afresh.
+- **It doesn't interrupt a run, or wait for one.** So your work has to cope with a thing that's
+  gone, and a pool that has just taken the key still calls it. Finish such a run as usual. However
+  it ends, its ending is ignored.
+- Until that run ends, the key is shown as running and the queue isn't settled. If you mark it again
+  in that time, it runs once the old run has ended, with no failures.
+- A stopped pool's key doesn't wait for `retry_after_panic` if it's forgotten, but only for its
+  run's cleanups.
+
 ## In a loop of your own
 `Queue` is a plain value that needs no permissions, since you tell it the time.
 ```stet
@@ -109,12 +123,13 @@ refuses the others' runs. Queues that share an id, as copies do and as all do by
 tell their runs apart by key, number and start time. If all three match, a run that's given to the
 wrong queue ends that queue's own run, and its key can go to a second worker.
 
-With a million keys in the queue, marking, taking, finishing or waking one takes a microsecond or
-two. A pool adds about 5 µs to a run. Two things can cost more:
+With a million keys in the queue, marking, taking, finishing, waking or forgetting one takes a
+microsecond or two. A pool adds about 5 µs to a run. Two things can cost more:
 - The queue remembers each different kind that's reported until the runs in progress have ended, at
   about 50 MB for a million small ones. So if your kinds hold data, put a time limit on your work.
 - If a pool is stopped with thousands of runs whose cleanups outlast the retry delay, taking their
-  keys back is slow: about 1 s for 5,000 runs, and 15 s for 20,000.
+  keys back is slow: about 1 s for 5,000 runs, and 15 s for 20,000. For forgotten keys, that's
+  any cleanup that waits.
 
 ## What's proved
 These are about `Queue`, and not `pool`. They're proved for Text keys and a sample variant of kinds.
@@ -122,9 +137,16 @@ Other types run the same code, but the proofs aren't repeated for them. Retry no
 except where it's named.
 
 proved.stet proves these whatever other calls are made in between, and whatever times they give:
-- Until a run is finished, `next` never gives out its key. No other run can finish it, unless that
-  has the same queue id, key, number and start time. A run can't be finished twice, or in a queue
-  with another id.
+- Until a run is finished, `next` never gives out its key, even if that's forgotten and marked
+  again. No other run can finish it, unless that has the same queue id, key, number and start time.
+  A run can't be finished twice, or in a queue with another id.
+- A forgotten key isn't given out until it's marked, and is idle once no run holds it. Its first run
+  after the forgetting is told of no failures.
+- A forgotten key that's marked joins the back of the line at once. If the run that it was forgotten
+  in is still going, it does so when that's finished, whatever the answer, unless it's forgotten
+  again.
+
+It proves these in the same way, for a key that isn't forgotten, though other keys may be:
 - A key that's marked during its run is ready when that run is finished, unless the run failed. If
   the next run isn't marked and answers `:done`, the key isn't run until it's marked.
 - A key that's parked on a kind is ready at once if that kind was reported during its run. Otherwise
@@ -141,7 +163,7 @@ proved.stet proves these whatever other calls are made in between, and whatever 
   its next run is told of one more failure than it had.
 - A ready key stays ready until it's given out.
 
-It proves this too, as long as no call gives a time from before the key became ready:
+It proves this too, as long as no call forgets the key or gives a time from before it became ready:
 - A ready key keeps its place. Only the keys that were ahead of it are given out first, each at most
   once.
 
@@ -151,14 +173,16 @@ workqueue.stet proves these of each single call, on any queue:
 - A key that joins the line goes behind those that were due by the same time, even at the same
   instant. Marking a key that's ready changes nothing for any key, and nor does a plain mark on one
   that's backing off.
-- A failure adds one to its key's count, and keeps its message. Any other answer clears both, and no
-  other call changes them. The wait is the first wait, doubled for each earlier failure in the
-  count, up to the longest.
+- A failure adds one to its key's count, and keeps its message, unless the key was forgotten during
+  that run. Any other answer clears both, as `forget` does, and no other call changes them. The wait
+  is the first wait, doubled for each earlier failure in the count, up to the longest.
+- `forget` changes nothing for any other key: not its time and order in line, its parking, its run
+  or its failures. Nor does it change anything for a key that's idle.
 - A `finish` that's refused changes nothing, and a run that's in progress is never refused.
 - A key is in only one place, and `explain` names that place. For a running key, it says just which
-  kinds have been reported during that run, and whether the key has been marked. For one that's
-  backing off, it gives the time left and the kinds. For those and for a ready key, it gives the
-  count and the last message.
+  kinds have been reported during that run, and whether the key has a mark that wasn't forgotten.
+  For one that's backing off, it gives the time left and the kinds. For those and for a ready key,
+  it gives the count and the last message.
 
 waits.stet proves that `Backoff(…)` refuses just the settings that are described above.
 
@@ -167,12 +191,13 @@ The proofs cover the calls that return, and don't rule out a panic.
 ## What's only tested
 - A run's reason, the other details of an explanation, `explain_all`, and the order among the keys
   that one report wakes. These are compared with a plain model.
-- That old events and kinds are forgotten, so that they don't fill memory, and that the calls stay
-  quick with a million keys.
-- All of `pool`: waiting, closing, canceling, counting panics and limits as failures, recovering
-  from stopped pools, and holding a key until its run's cleanups have ended. Several pools and
-  callers are run against each other in many simulated orders, on tasks and on cores, while runs
-  fail and some pools are stopped or canceled. test/stops.stet also stops pools on the real runtime.
+- That old events, old kinds and forgotten keys don't fill memory, and that the calls stay quick
+  with a million keys.
+- All of `pool`: waiting, closing, canceling, forgetting, counting panics and limits as failures,
+  recovering from stopped pools, and holding a key until its run's cleanups have ended. Several
+  pools and callers are run against each other in many simulated orders, on tasks and on cores,
+  while runs fail, keys are forgotten and some pools are stopped or canceled. test/stops.stet also
+  stops pools on the real runtime.
 
 ## What's checked as it runs
 That the queue's indexes agree with each other, and that a pool finishes each run once. A bug there
