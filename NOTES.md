@@ -6,8 +6,8 @@
   it, so rules 1 and 7 come first: it's listed as running, and such a mark waits for the run's end.
 
 ## Rules that must always hold
-Retry now counts as a mark in all of these, except where rule 8 tells them apart. Forgetting a key is
-the one exception to rules 2, 3, 5, 8 and 9. It ends what the queue owed that key, and the rules
+Retry now counts as a mark in all of these, except where rule 8 tells them apart. Forgetting a key
+is the one exception to rules 2, 3, 5, 8 and 9. It ends what the queue owed that key, and the rules
 apply again from its next mark.
 1. A key is never held by two workers.
 2. Marking a key during its run causes exactly one more run, however often it's marked. If the run

@@ -146,7 +146,7 @@ proved.stet proves these whatever other calls are made in between, and whatever 
   in is still going, it does so when that's finished, whatever the answer, unless it's forgotten
   again.
 
-It proves these in the same way, for a key that isn't forgotten, though other keys may be:
+It proves these in the same way, for as long as the key isn't forgotten, though others may be:
 - A key that's marked during its run is ready when that run is finished, unless the run failed. If
   the next run isn't marked and answers `:done`, the key isn't run until it's marked.
 - A key that's parked on a kind is ready at once if that kind was reported during its run. Otherwise
