@@ -105,29 +105,27 @@ fn one_key_that_always_fails() {
   check(queue.next_due() == now)
 }
 
-// The keys are forgotten in a scattered order, from each place in turn.
-fn forgetting_queue() {
+type Place = ready | delayed | parked | failed | running
+
+// The keys are forgotten in a scattered order, which is the slowest.
+fn forget_all(place: Place) {
   now = Clock.monotonic()
-  var queue = Queue<Int, Event>.new()
-  for place in ["ready", "delayed", "parked", "failed", "running"] {
-    for key in 0..key_count { queue.mark(key, now) }
-    var runs = List<Run<Int, Event>>()
-    while place != "ready" and queue.next(now) is some(run) {
-      match place {
-        "delayed" => finish(edit queue, run, :later(1h), now)
-        "parked" => finish(edit queue, run, :park([:everyone, :only(run.key)]), now)
-        "failed" => finish(edit queue, run, :failed("timeout", [:everyone, :only(run.key)]), now)
-        else => runs.push(run)
-      }
-    }
-
-    timed("forget {place} keys", () => for n in 0..key_count { queue.forget(n * 7919 % key_count) })
-    for run in runs {
-      finish(edit queue, run, :failed("timeout", [:everyone]), now)
-    }
-
-    check(queue.explain_all(now).is_empty() and queue.next_due() is none)
+  var queue = Queue<Int, Event>.new(), runs = List<Run<Int, Event>>()
+  for key in 0..key_count { queue.mark(key, now) }
+  match place {
+    :ready => {}
+    :delayed => _ = drain(edit queue, now, _ => :later(1h))
+    :parked => _ = drain(edit queue, now, key => :park([:everyone, :only(key)]))
+    :failed => _ = drain(edit queue, now, key => :failed("timeout", [:everyone, :only(key)]))
+    :running => while queue.next(now) is some(run) { runs.push(run) }
   }
+
+  timed("forget {place} keys", () => for n in 0..key_count { queue.forget(n * 7919 % key_count) })
+  for run in runs {
+    finish(edit queue, run, :failed("timeout", [:everyone]), now)
+  }
+
+  check(queue.explain_all(now).is_empty() and queue.next_due() is none)
 }
 
 // Every key and kind is new, and one key stays in line throughout. The limit on memory is too small
@@ -283,7 +281,7 @@ fn main() {
   plain_queue()
   with_cpu_limit(failing_queue)
   timed("fail one key a million times", () => with_cpu_limit(one_key_that_always_fails))
-  with_cpu_limit(forgetting_queue)
+  for place in Place.all { with_cpu_limit(() => forget_all(place)) }
   timed("make and forget a million keys", () => with_little_memory(keys_that_come_and_go))
   timed("every call in a crowd", () => with_cpu_limit(every_call_in_a_crowd))
   timed("report during one long run", one_long_run)
