@@ -132,61 +132,57 @@ microsecond or two. A pool adds about 5 µs to a run. Two things can cost more:
   any cleanup that waits.
 
 ## What's proved
-These are about `Queue`, and not `pool`. They're proved for Text keys and a sample variant of kinds.
-Other types run the same code, but the proofs aren't repeated for them. Retry now counts as a mark,
-except where it's named.
+The proofs are about `Queue`, and not `pool`. They're for Text keys and one sample type of kinds.
+Other types run the same code, but the proofs aren't repeated for them. They cover the calls that
+return, and don't rule out a panic, or say how much time or memory a call takes. Below, retry now
+counts as a mark, except where it's named.
 
-proved.stet proves these whatever other calls are made in between, and whatever times they give:
+These hold whatever other calls are made in between, even with times that go backward (proved.stet):
 - Until a run is finished, `next` never gives out its key, even if that's forgotten and marked
   again. No other run can finish it, unless that has the same queue id, key, number and start time.
   A run can't be finished twice, or in a queue with another id.
-- A forgotten key isn't given out until it's marked, and is idle once no run holds it. Its first run
-  after the forgetting is told of no failures.
-- A forgotten key that's marked joins the back of the line at once. If the run that it was forgotten
-  in is still going, it does so when that's finished, whatever the answer, unless it's forgotten
-  again.
+- A forgotten key isn't given out until it's marked, and is idle once no run holds it. Its next run
+  is told of no failures.
+- A forgotten key that's marked joins the back of the line. If its old run is still going, it joins
+  when that's finished, whatever the answer, unless it has been forgotten again.
 
-It proves these in the same way, for as long as the key isn't forgotten, though others may be:
+So do these, for as long as the key itself isn't forgotten:
 - A key that's marked during its run is ready when that run is finished, unless the run failed. If
   the next run isn't marked and answers `:done`, the key isn't run until it's marked.
-- A key that's parked on a kind is ready at once if that kind was reported during its run. Otherwise
-  it's ready when that's next reported, unless something woke it first. Then it has run already, or
-  is ready by the latest time that any call gave.
 - A parked key stays parked, on just the kinds that its worker gave, until it's marked or one of
   them is reported.
 - A delayed key that isn't marked stays due at the end of its delay, and isn't given out earlier.
 - A failed key isn't given out before its wait is over, however often it's marked, unless it's
   retried now or a kind that it named is reported.
-- After such a retry or report it's ready, in the same way as a parked key. That's at once if the
-  retry or the report came during the run that failed.
+- A parked or failed key never misses a kind that it named, and a failed key never misses a retry.
+  If that came during its run, the key is ready when the run is finished. If it comes later, the key
+  is then ready, unless it has run again already. Where times go backward, it may only be ready from
+  the latest time that any call gave.
 - A failed key is ready by the end of the longest wait, or of `min_backoff` if that's longer, and
   its next run is told of one more failure than it had.
 - A ready key stays ready until it's given out.
+- A ready key keeps its place, as long as no call gives a time from before it became ready. Only the
+  keys that were ahead of it are given out first, each at most once.
 
-It proves this too, as long as no call forgets the key or gives a time from before it became ready:
-- A ready key keeps its place. Only the keys that were ahead of it are given out first, each at most
-  once.
-
-workqueue.stet proves these of each single call, on any queue:
+These hold for each single call, on any queue (workqueue.stet and waits.stet):
 - `next` gives out a key whenever one is ready, and it's the one that has been ready the longest.
   `next_due` is the earliest time at which it has one.
+- A mark makes an idle, delayed or parked key ready at once. Marking a key that's ready changes
+  nothing for any key, and nor does a plain mark on one that's backing off.
 - A key that joins the line goes behind those that were due by the same time, even at the same
-  instant. Marking a key that's ready changes nothing for any key, and nor does a plain mark on one
-  that's backing off.
+  instant.
 - A failure adds one to its key's count, and keeps its message, unless the key was forgotten during
-  that run. Any other answer clears both, as `forget` does, and no other call changes them. The wait
-  is the first wait, doubled for each earlier failure in the count, up to the longest.
+  that run. Any other answer clears both, as `forget` does, and no other call changes them.
+- The wait after a failure is the first wait, doubled for each earlier failure in the count, up to
+  the longest. If `finish` is given a longer `min_backoff`, the wait is that instead.
+- `Backoff(…)` fails if `first` is zero or less, or if `longest` is below it, and in no other case.
 - `forget` changes nothing for any other key: not its time and order in line, its parking, its run
   or its failures. Nor does it change anything for a key that's idle.
 - A `finish` that's refused changes nothing, and a run that's in progress is never refused.
-- A key is in only one place, and `explain` names that place. For a running key, it says just which
-  kinds have been reported during that run, and whether the key has a mark that wasn't forgotten.
-  For one that's backing off, it gives the time left and the kinds. For those and for a ready key,
-  it gives the count and the last message.
-
-waits.stet proves that `Backoff(…)` refuses just the settings that are described above.
-
-The proofs cover the calls that return, and don't rule out a panic.
+- A key is in only one place, and `explain` names that place. These details of it are right too:
+  - for a running key, the kinds reported during that run, and whether it's marked to run again
+  - for a parked key, its kinds, and for one that's backing off, its kinds and the time left
+  - for a key that's ready, running or backing off, its count of failures and the last message
 
 ## What's only tested
 - A run's reason, the other details of an explanation, `explain_all`, and the order among the keys
