@@ -68,3 +68,77 @@ These two aren't named anywhere:
 - A stopped pool whose run's cleanup takes 7 s, or panics. The key was held until that ended.
 - 100,000 workers, 20,000 runs that panic together, 2,000 waits to settle at once, and the order of
   200,000 marks that three cores made in turn.
+
+## 2027-01-07, at 27882d4
+A second look at the same code, from a separate program, where the review above didn't go. I found
+two more bugs, and no way to break the spec's three promises. I didn't check what's called proved.
+
+### Bugs
+**1. A wait to settle can miss the settling, if another caller marks a key straight afterward.**
+In a pool with the default settings, the work for "a" and "b" always fails at once. "a" is marked at
+0. Two tasks then call `wait_until_settled(Jobs, 3s)`, 1 ms apart, and the first marks "b" as soon
+as its wait returns. "a" is forgotten at 0.5 s.
+- Right answer: both waits return true at 0.5 s. The ticket and NOTES.md say that a wait "returns as
+  soon as a forgetting leaves nothing to wait for".
+- What it did: the first returned true at 0.5 s, and the second returned false at 3 s, every time.
+- One wait is enough, if the task that forgets "a" marks "b" in its next line. It returned false at
+  3 s. With a sleep of 1 ms between those two calls, it returned true at 0.5 s.
+- It doesn't need a forgetting. One task waited to settle and then marked a key, over and over, and
+  each run took 10 ms. It got true 345 times in 3.5 s. A second task's one wait, with a limit of 3 s
+  in that same time, returned false.
+- If a wait should only return true while the queue is still settled, then the docs have to say so,
+  and that one caller can keep another waiting.
+
+**2. A queue keeps most of its keys' memory after every one of them is forgotten.** This isn't the
+bug above about kinds, since no key is left and nothing was parked. A program has a queue for each
+of 400 tenants, and each in turn has a burst of keys that are then deleted:
+```stet
+now = Clock.monotonic()
+var queues = List<Queue<Int, Int>>()
+for id in 0..400 {
+  var queue = Queue<Int, Int>.new(id: id)
+  for key in 0..100_000 { queue.mark(key, now) }
+  for key in 0..100_000 { queue.forget(key) }
+  queues.push(queue)
+}
+```
+- Right answer: about one burst's memory, which is under 15 MB. There are never more than 100,000
+  keys, and none at the end. The ticket says that "forgotten keys don't fill memory".
+- What it did: the process still held 2.3 GB at the end. With 100 tenants it held 575 MB, or 2 MB if
+  each emptied queue was replaced by a new one.
+- If each key first answers `:failed("x", [key])`, 100 tenants hold 2.6 GB. Keys that answer `:done`
+  leave as much behind as those that are forgotten while ready.
+- With one queue it's minor, as it didn't pass that queue's peak. A million forgotten keys left 58
+  MB of 84 MB, and a million failed ones left 257 MB of 397 MB.
+
+### For the owner to decide
+These follow the rules in NOTES.md, and could hurt a user:
+- **A failing key can still run in a tight loop.** Work that reported a kind and then failed naming
+  it ran 577,852 times in 1 s. So a worker that writes its error to an object, and names "object
+  changed" as a cure, never backs off. Work that forgets and marks its own key, as when it deletes
+  its object and makes it again, and then fails, ran as fast and was always told of 0 failures.
+- **A run that panics after its pool's deadline counts no failure.** Nine pools in turn had 20 ms
+  each, and one key's work computed for 30 ms and then panicked. Each pool ran it, and told it of 0
+  failures. So it never backs off, and its worker can't give up by the count.
+- **Retry now doesn't free a stopped pool's key.** With `retry_after_panic: forever`, which you
+  might use to set aside work that panics, a healthy key whose pool was stopped stayed "running,
+  marked to run again" after `retry_now`, and a live pool didn't get it.
+
+### What else I tried, and found right
+- 106,000 random rounds on four real cores, with 1.9 million runs, mixing marks, reports, retries,
+  forgettings, panics, slow cleanups, deadlines and stopped pools. No key had two holders, no change
+  was lost, and every round settled.
+- Work that holds a cleanup in a child task, in nested `isolated` calls or in a pool of its own,
+  under six kinds of panic, stop and cancel. Work that runs a child process, when its pool is
+  stopped or canceled. The next run never overlapped it.
+- Pools in an HTTP server on three cores, with 32,000 marks, callers that hung up during `serve` or
+  a wait, and SIGTERM during a run.
+- Delays, parking, panics and a stopped pool in a program built as JavaScript, against a native one.
+- A stop while other waiters' cores were busy, a run that passes the process's memory limit, and
+  work that calls `cancel_siblings`. A pool with 64 workers doesn't hoard keys from other cores.
+- Keys and kinds that hold Frozen, Box, Decimal and recursive values, from callers that then panic.
+  A million keys with long common prefixes, or with 42 low bits of zero.
+- 3 million runs with a wait for each, in level memory. 1,000 pools on one queue, 100,000 waits at
+  once, and idle pools with delays past 2^32 ms, which don't spin.
+- A user can't forge a `Run` or a `Backoff`, or call the pool's inner steps. `stet release` and
+  `stet prove deps` pass in a program that's README.md's first example.
