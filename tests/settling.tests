@@ -105,3 +105,107 @@ test "the queue doesn't settle between a run and a key that it marked" {
 
   expect Waits.entries() == [(true, 2000)]
 }
+
+type Way =
+  | answers_done
+  | parks
+  | forgotten_while_ready
+  | forgotten_while_delayed
+  | forgotten_run_fails
+  | forgotten_run_is_canceled
+  | forgotten_run_is_stopped
+  | forgotten_run_cleans_up
+  | forgotten_after_stop
+
+unique type SlowToRelease {} cleanup pause_until(1s)
+
+// Key "b" never gets done, so the queue stays busy once that's in line.
+fn work_until(time: Duration, run: Job, outcome: Outcome<Event>) -> Outcome<Event> {
+  if run.key == "b" { return :later(1h) }
+  pause_until(time)
+  outcome
+}
+
+fn serve_until_stopped(time: Duration, has_cleanup: Bool) {
+  tasks.isolated(() => {
+    _ = tasks.all(
+      () => serve_for(5s, run => {
+        _resource: SlowToRelease? = if has_cleanup { SlowToRelease {} } else { none }
+        work_until(1h, run, :done)
+      }),
+      () => {
+        pause_until(time)
+        panic("a bug beside the pool")
+      },
+    )
+  }) catch _ {}
+}
+
+fn forget_at(time: Duration, beside: concurrent fn()) {
+  _ = tasks.all(() => {
+    pause_until(time)
+    Jobs.forget("a")
+  }, beside)
+}
+
+// Each way leaves the queue with nothing to do for "a" at 1 s.
+fn get_rid_of_key(way: Way) {
+  match way {
+    :answers_done => serve_for(5s, run => work_until(1s, run, :done))
+    :parks => serve_for(5s, run => work_until(1s, run, :park([])))
+    :forgotten_while_ready => forget_at(1s, () => {})
+    :forgotten_while_delayed => forget_at(1s, () => serve_for(5s, _ => :later(1h)))
+    :forgotten_run_fails =>
+      forget_at(200ms, () => serve_for(5s, run => work_until(1s, run, :failed("timeout", []))))
+    :forgotten_run_is_canceled =>
+      forget_at(200ms, () => serve_for(1s - Waits.elapsed(), run => work_until(1h, run, :done)))
+    :forgotten_run_is_stopped => forget_at(200ms, () => serve_until_stopped(1s, has_cleanup: false))
+    :forgotten_run_cleans_up =>
+      forget_at(200ms, () => serve_until_stopped(500ms, has_cleanup: true))
+    :forgotten_after_stop => forget_at(1s, () => serve_until_stopped(500ms, has_cleanup: false))
+  }
+}
+
+type Call = mark | retry_now | report
+
+// Gives the queue work at 1 s, a few turns after whatever else happens then, and returns whether it
+// had settled. No other task runs between the call and the explanation.
+fn add_work(call: Call) -> Bool {
+  pause_until(1s)
+  for _ in 0..Sim.below(6) { _ = tasks.yield_now() }
+  match call {
+    :mark => Jobs.mark("b")
+    :retry_now => Jobs.retry_now("b")
+    :report => Jobs.report(:disk)
+  }
+
+  Jobs.explain("a") is :idle | :parked(_)
+}
+
+test "a wait is true just if the queue settled during it, however it did and whatever came next" {
+  sim.set_max_delay(0ms)
+  sim.allow_panics(1)
+  (way, call) = (each(Way.all), each(Call.all))
+  Jobs.mark("b")
+  serve_for(10ms, _ => :park([:disk]))
+  Jobs.mark("a")
+  simulate(only: [], () => {
+    _ = tasks.all(
+      () => get_rid_of_key(way),
+      () => {
+        // The last of these waits is canceled as soon as the work has been added.
+        (_, (has_settled, _)) = tasks.all(
+          () => tasks.each_index(2, _ => wait_from(100ms, limit: 3s)),
+          () => tasks.race(() => add_work(call), () => wait_from(100ms, limit: 3s)),
+        )
+
+        expect Waits.entries().sorted()
+          == if has_settled {
+            [(true, 1000), (true, 1000), (true, 1000)]
+          } else {
+            [(false, 1000), (false, 3100), (false, 3100)]
+          }
+      },
+    )
+  })
+}
