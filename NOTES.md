@@ -27,6 +27,8 @@ apply again from its next mark.
 10. A forgotten key isn't run again unless it's marked afterward, and then it starts with no
     failures.
 11. Forgetting a key changes nothing for any other key, except that those behind it move up.
+12. A wait to settle returns true only if the queue was settled at some moment during it, and never
+    misses such a moment, whatever is marked afterward.
 
 ## Other rules
 ### Marks, delays and events

@@ -67,6 +67,9 @@ demo/main.stet is a longer program, in which services wait for each other.
 - If a whole pool is stopped, as by a panic in the request that called `serve`, another pool gets
   its keys after `retry_after_panic`, with their failures unchanged. No key runs again until its
   last run's cleanups have ended, so the delay can be as short as you like.
+- `wait_until_settled` returns true as soon as the queue has been settled at any moment since that
+  wait began, which is when no key is running, ready, delayed or backing off. **The queue may be
+  busy again by then,** if anyone else marks, retries or reports.
 - `close()` lets the runs in progress end, and starts no more.
 
 ## When work fails

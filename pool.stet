@@ -24,7 +24,8 @@ pub port type SharedQueue<K: Key + Copy + Owned, Kind: Key + Copy + Owned> {
   retry_delays: Line<K, ()>,           // The same keys, by when that ends.
   cleaning_up: List<Holder<K, Kind>>,  // Stopped ones that only wait for their cleanups.
   retry_after_panic: Duration,
-  ends_seen: Int,  // What `tasks.end_wake_count` was when the holders were last checked.
+  ends_seen: Int,      // What `tasks.end_wake_count` was when the holders were last checked.
+  settled_count: Int,  // How many calls that could add work have found the queue settled.
 }
 
 // The unit of work that has a run. If its whole pool is stopped, as by a panic in the request
@@ -57,15 +58,18 @@ pub fn new<K: Key + Copy + Owned, Kind: Key + Copy + Owned>(
     cleaning_up: [],
     retry_after_panic,
     ends_seen: tasks.end_wake_count(),
+    settled_count: 0,
   }
 }
 
 pub fn SharedQueue.mark(edit self, take key: K) uses Clock, tasks {
+  @note_if_settled()
   @queue.mark(key, Clock.monotonic())
   @changed.wake_all()
 }
 
 pub fn SharedQueue.retry_now(edit self, take key: K) uses Clock, tasks {
+  @note_if_settled()
   @queue.retry_now(key, Clock.monotonic())
   @changed.wake_all()
 }
@@ -81,6 +85,7 @@ pub fn SharedQueue.forget(edit self, key: K) uses Clock, tasks {
 }
 
 pub fn SharedQueue.report(edit self, kind: Kind) uses Clock, tasks {
+  @note_if_settled()
   @queue.report(kind, Clock.monotonic())
   @changed.wake_all()
 }
@@ -139,21 +144,21 @@ pub fn serve<K: Key + Copy + Owned, Kind: Key + Copy + Owned>(
 }
 
 // Waits until no key is running, ready, delayed or backing off, so that only a mark or an event
-// could cause another run. Returns false if the time runs out, the task is canceled, or the queue
-// is closed with work that will never start.
+// could cause another run. Returns true if that was so at any moment of the wait, though the queue
+// may be busy again by then. Otherwise returns false once the time runs out, the task is canceled,
+// or the queue is closed with work that will never start.
 pub fn wait_until_settled<K: Key + Copy + Owned, Kind: Key + Copy + Owned>(
   queue: port SharedQueue<K, Kind>,
   timeout: Duration = forever,
 ) -> Bool uses tasks {
+  since = queue.times_settled()
   relay = queue.changed_key().wake_one_at_end()  // As in `serve`.
-  var progress = Progress.busy
-  _ = queue.changed_key().wait_until(timeout, () => {
-    progress = queue.progress()
-    progress is not :busy
-  })
+  _ = queue.changed_key().wait_until(timeout, () => queue.progress(since) is not :busy)
 
+  // A cancel ends the wait without a last look.
+  has_settled = queue.progress(since) is :settled
   relay.cancel()
-  progress is :settled
+  has_settled
 }
 
 fn wait_for_run<K: Key + Copy + Owned, Kind: Key + Copy + Owned>(
@@ -193,18 +198,35 @@ internal type Ending<Kind: Copy + Owned> = answered(Outcome<Kind>) | crashed(Tex
 
 internal type Progress = busy | settled | closed_with_work_left
 
-internal fn SharedQueue.progress(edit self) -> Progress uses Clock, tasks {
+// `since` is what `times_settled` returned when the wait began.
+internal fn SharedQueue.progress(edit self, since: Int) -> Progress uses Clock, tasks {
   @finish_stopped_runs()
-  if not @holders.is_empty() { return :busy }
-  if @stopped.is_empty() and @cleaning_up.is_empty() and @queue.next_due() is none {
-    return :settled
-  }
-
-  if not @is_closed { return :busy }
+  if @settled_count > since or @is_settled() { return :settled }
+  if not @is_closed or not @holders.is_empty() { return :busy }
 
   // A forgotten run that's cleaning up may be all that's left, and it needs no worker to end.
   if @cleaning_up.any(holder => @queue.was_forgotten_during_run(holder.run.key)) { return :busy }
   :closed_with_work_left
+}
+
+internal fn SharedQueue.times_settled(self) -> Int { @settled_count }
+
+// Every call that can add work begins with this, since a wait may not get to look before it does.
+fn SharedQueue.note_if_settled(edit self) {
+  if @is_settled() { @settled_count += 1 }
+}
+
+// A stopped run may be over before the queue has taken it back. This allows for that without taking
+// any back, since a mark or a report shouldn't start or end another key's retry delay.
+fn SharedQueue.is_settled(self) -> Bool {
+  @queue.next_due() is none
+    and @stopped.is_empty()
+    and @holders.all((_, holder) => @leaves_nothing(holder))
+    and @cleaning_up.all(holder => @leaves_nothing(holder))
+}
+
+fn SharedQueue.leaves_nothing(self, holder: Holder<K, Kind>) -> Bool {
+  holder.unit.has_ended() and holder.in_use.is_idle() and @queue.is_gone_after_run(holder.run.key)
 }
 
 internal fn SharedQueue.changed_key(self) -> tasks.Notify { @changed }

@@ -359,6 +359,11 @@ internal fn Queue.was_forgotten_during_run(self, key: K) -> Bool {
   @runs.holds.get(key) is some(hold) and hold.is_forgotten
 }
 
+// Whether the key is running, and will be idle however that run ends.
+internal fn Queue.is_gone_after_run(self, key: K) -> Bool {
+  @runs.holds.get(key) is some(hold) and hold.is_forgotten and not hold.is_marked
+}
+
 fn Queue.hold_of(self, run: Run<K, Kind>) -> Hold {
   hold = @runs.holds.get(run.key) else fail NotRunning {}
   if run.queue_id != @id or run.id != hold.id or run.began != hold.since { fail NotRunning {} }
