@@ -1,5 +1,6 @@
 // Sends crowds of keys through queues that are then kept, under limits on memory that are far too
 // small for all the keys that have left.
+import runtime
 import tasks
 import ../workqueue { Outcome, Queue }
 
@@ -82,7 +83,26 @@ fn queues_in_turn(queue_count: Int, is_failing: Bool, exit: Exit, keys_left: Int
   }
 }
 
+fn memory_left() -> Int {
+  runtime.read(:memory_left) else panic("there's a limit on memory")
+}
+
+// Even a byte for every ten keys or events would show here.
+fn one_run_left_of_a_million() {
+  (now, at_first) = (Clock.monotonic(), memory_left())
+  var queue = Jobs.new()
+  for key in 0..1_000_000 { queue.mark(key, now) }
+  long_run = queue.next(now) else panic("a key is ready")
+  for kind in 0..1_000_000 { queue.report(kind, now) }
+  _ = queue.next(now)
+  queue.finish(long_run, :done, now) catch _ { panic("the run is in progress") }
+  for key in 0..1_000_000 { queue.forget(key) }
+  if at_first - memory_left() > 32_000 { panic("the queue kept the memory of what has left") }
+  check(queue.explain_all(now).size == 1)
+}
+
 fn main() {
+  within_memory(500 * megabyte, "a million keys", one_run_left_of_a_million)
   for exit in Exit.all {
     for is_failing in [false, true] {
       within_memory(25 * megabyte, "jobs in turn", () => one_key_left_of_each_job(is_failing, exit))
