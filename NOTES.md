@@ -29,6 +29,8 @@ apply again from its next mark.
 11. Forgetting a key changes nothing for any other key, except that those behind it move up.
 12. A wait to settle returns true only if the queue was settled at some moment during it, and never
     misses such a moment, whatever is marked afterward.
+13. Keys that have left a queue don't fill memory. Its memory follows what it holds now, however its
+    keys left, and not the most that it ever held.
 
 ## Other rules
 ### Marks, delays and events
@@ -98,6 +100,9 @@ apply again from its next mark.
   due at the end of such a wait. Pools read the clock themselves, and aren't affected.
 - A run has no time limit. One that never ends holds its key for good, and the queue remembers every
   kind that's reported from then on, to keep rules 3 and 9.
+- Events that no run needs any more are dropped within as many further reports or ends of runs as
+  there are runs in progress. A stopped pool's runs keep their memory until the queue notices the
+  stop.
 - After a panic or a limit, the message only gives the kind of stop, such as "the work panicked" or
   "the work ran out of memory". The panic's own text and line are only in the log. A package can't
   read those unless its users trust it with all of their program's rights.

@@ -127,7 +127,9 @@ tell their runs apart by key, number and start time. If all three match, a run t
 wrong queue ends that queue's own run, and its key can go to a second worker.
 
 With a million keys in the queue, marking, taking, finishing, waking or forgetting one takes a
-microsecond or two. A pool adds about 5 µs to a run. Two things can cost more:
+microsecond or two. A pool adds about 5 µs to a run. A queue's memory follows what it holds now, and
+not the most that it ever held. Its tables shrink as keys leave, so those times are averages, and
+the odd call moves a whole table. Two things can cost more:
 - The queue remembers each different kind that's reported until the runs in progress have ended, at
   about 50 MB for a million small ones. So if your kinds hold data, put a time limit on your work.
 - If a pool is stopped with thousands of runs whose cleanups outlast the retry delay, taking their
@@ -190,8 +192,8 @@ These hold for each single call, on any queue (workqueue.stet and waits.stet):
 ## What's only tested
 - A run's reason, the other details of an explanation, `explain_all`, and the order among the keys
   that one report wakes. These are compared with a plain model.
-- That old events, old kinds and forgotten keys don't fill memory, and that the calls stay quick
-  with a million keys.
+- That old events, old kinds and keys that have left don't fill memory, and that the calls stay
+  quick with a million keys.
 - All of `pool`: waiting, closing, canceling, forgetting, counting panics and limits as failures,
   recovering from stopped pools, and holding a key until its run's cleanups have ended. Several
   pools and callers are run against each other in many simulated orders, on tasks and on cores,

@@ -12,6 +12,7 @@ pub module
 import semaphore { Semaphore }
 import tasks
 import ./inner/line { Line }
+import ./inner/peak { Peak }
 import ./workqueue { Backoff, Outcome, Queue, Run, Status, default_backoff }
 
 // Its methods are a Queue's, and read the clock themselves.
@@ -23,6 +24,8 @@ pub port type SharedQueue<K: Key + Copy + Owned, Kind: Key + Copy + Owned> {
   stopped: Map<K, Holder<K, Kind>>,    // Those that are waiting out their retry delay.
   retry_delays: Line<K, ()>,           // The same keys, by when that ends.
   cleaning_up: List<Holder<K, Kind>>,  // Stopped ones that only wait for their cleanups.
+  holders_peak: Peak,
+  stopped_peak: Peak,
   retry_after_panic: Duration,
   ends_seen: Int,      // What `tasks.end_wake_count` was when the holders were last checked.
   settled_count: Int,  // How many calls that could add work have found the queue settled.
@@ -56,6 +59,8 @@ pub fn new<K: Key + Copy + Owned, Kind: Key + Copy + Owned>(
     stopped: Map(),
     retry_delays: Line.new(),
     cleaning_up: [],
+    holders_peak: Peak.new(),
+    stopped_peak: Peak.new(),
     retry_after_panic,
     ends_seen: tasks.end_wake_count(),
     settled_count: 0,
@@ -76,11 +81,7 @@ pub fn SharedQueue.retry_now(edit self, take key: K) uses Clock, tasks {
 
 pub fn SharedQueue.forget(edit self, key: K) uses Clock, tasks {
   @queue.forget(key)
-  if @stopped.swap_remove(key) is some(holder) {
-    @retry_delays.remove(key)
-    @finish_once_cleaned_up(holder)
-  }
-
+  @end_retry_delay(key)
   @changed.wake_all()
 }
 
@@ -262,9 +263,14 @@ internal fn SharedQueue.handle_permit(
 
 internal fn SharedQueue.finish(edit self, run: Run<K, Kind>, take ending: Ending<Kind>)
     uses Clock, tasks {
-  holder = @holders.swap_remove(run.id) else panic("a run in progress has a holder")
-  holder.end_wake.cancel()
+  @remove_holder(run.id).end_wake.cancel()
   @end_run(run, ending)
+}
+
+fn SharedQueue.remove_holder(edit self, run_id: Int) -> Holder<K, Kind> {
+  holder = @holders.swap_remove(run_id) else panic("a run in progress has a holder")
+  if @holders_peak.should_shrink(@holders.size) { @holders.shrink_to_fit() }
+  holder
 }
 
 // Takes back the keys of pools that were stopped. Such a run keeps its key, even against a mark,
@@ -276,7 +282,7 @@ internal fn SharedQueue.finish_stopped_runs(edit self) uses Clock, tasks {
     @ends_seen = ends
     for id in @holders.keys() {
       if not @holders[id].unit.has_ended() { continue }
-      holder = @holders.swap_remove(id) else panic("the id was just listed")
+      holder = @remove_holder(id)
       key = holder.run.key
       if @queue.was_forgotten_during_run(key) {
         @cleaning_up.push(holder)
@@ -292,9 +298,16 @@ internal fn SharedQueue.finish_stopped_runs(edit self) uses Clock, tasks {
   }
 
   while not @stopped.is_empty() and @retry_delays.pop_due(Clock.monotonic()) is some((key, _)) {
-    holder = @stopped.swap_remove(key) else panic("a key with a retry delay was stopped")
-    @finish_once_cleaned_up(holder)
+    @end_retry_delay(key)
   }
+}
+
+// Does nothing if the key isn't waiting out a retry delay.
+fn SharedQueue.end_retry_delay(edit self, key: K) {
+  holder = @stopped.swap_remove(key) else return
+  if @stopped_peak.should_shrink(@stopped.size) { @stopped.shrink_to_fit() }
+  @retry_delays.remove(key)
+  @finish_once_cleaned_up(holder)
 }
 
 fn SharedQueue.finish_once_cleaned_up(edit self, take holder: Holder<K, Kind>) {

@@ -10,6 +10,7 @@ part status, terms, waits
 
 import ./inner/line { Line, Place }
 import ./inner/parking { Parking }
+import ./inner/peak { Peak }
 import ./inner/runs { Hold, Runs }
 
 // K names a thing that needs attention, and Kind is a kind of event. A key is in at most one of
@@ -25,6 +26,7 @@ pub type Queue<K: Key + Copy + Owned, Kind: Key + Copy + Owned> {
   runs: Runs<K, Kind>,
   parking: Parking<K, Kind>,
   failures: Map<K, Failures>,
+  failures_peak: Peak,
 }
   claim every key, _ in @runs.holds { not @line.places.has(key) and not @parking.spots.has(key) }
   claim every key, _ in @parking.spots {
@@ -69,7 +71,15 @@ NotRunning is Shown {
 pub fn Queue.new(id: Int = 0, backoff: Backoff = default_backoff) -> Queue<K, Kind> {
   claim result.id == id and result.backoff == backoff and every key: K { result.is_idle(key) }
 
-  Queue { id, backoff, line: Line.new(), runs: Runs.new(), parking: Parking.new(), failures: Map() }
+  Queue {
+    id,
+    backoff,
+    line: Line.new(),
+    runs: Runs.new(),
+    parking: Parking.new(),
+    failures: Map(),
+    failures_peak: Peak.new(),
+  }
 }
 
 // Says that a key needs attention. A key that's already ready keeps its place, and one that's
@@ -143,7 +153,7 @@ pub fn Queue.forget(edit self, key: K) {
   claim every other: K { other == key or @keeps(old self, other) }
   claim @runs.next_id == old @runs.next_id
 
-  @failures.swap_remove(key)
+  @clear_failures(key)
   @parking.remove(key)
   @line.remove(key)
   @runs.forget(key)
@@ -301,7 +311,7 @@ pub fn Queue.finish(
   claim @runs.next_id == old @runs.next_id
 
   hold = @hold_of(run)
-  if outcome is not :failed(_, _) and not @failures.is_empty() { @failures.swap_remove(run.key) }
+  if outcome is not :failed(_, _) { @clear_failures(run.key) }
   match outcome {
     _ if hold.is_forgotten => if hold.is_marked { @line.put(run.key, now, :marked_during_run) }
     :failed(message, kinds) => {
@@ -441,6 +451,12 @@ pub fn Queue.explain_all(self, now: MonotonicTime) -> List<(K, Status<Kind>)> {
 // that.
 internal fn Queue.failures_of(self, key: K) -> read Failures? {
   if @failures.is_empty() { none } else { @failures.get(key) }
+}
+
+fn Queue.clear_failures(edit self, key: K) {
+  if @failures.is_empty() { return }
+  @failures.swap_remove(key)
+  if @failures_peak.should_shrink(@failures.size) { @failures.shrink_to_fit() }
 }
 
 internal fn Queue.failure_count(self, key: K) -> Int {

@@ -3,6 +3,7 @@
 // Ready keys and delayed keys share the line, and a key is ready once its time has come. So nothing
 // has to move a key when its delay ends, and a later mark can't get ahead of it.
 import sorted
+import ./peak { Peak }
 
 // The ticket orders the keys that are due at the same time.
 pub data Place<Note: Copy + Owned> { due: MonotonicTime, ticket: Int, note: Note }
@@ -11,6 +12,7 @@ pub type Line<K: Key + Copy + Owned, Note: Copy + Owned> {
   pub readonly places: Map<K, Place<Note>>,
   order: sorted.SortedMap<(MonotonicTime, Int), K>,
   next_ticket: Int,
+  peak: Peak,
 }
   claim @order.is_valid()
   claim every _, place in @places { place.ticket < @next_ticket }
@@ -26,7 +28,7 @@ pub spec fn Place.is_ahead_of(self, other: Place<Note>) -> Bool {
 pub fn Line.new() -> Line<K, Note> {
   claim result.places.is_empty()
 
-  Line { places: Map(), order: sorted.SortedMap.new(), next_ticket: 0 }
+  Line { places: Map(), order: sorted.SortedMap.new(), next_ticket: 0, peak: Peak.new() }
 }
 
 // Puts a key behind all those that are due by the same time. If it had a place, it gives that up.
@@ -58,6 +60,7 @@ pub fn Line.remove(edit self, key: K) {
 
   place = @places.swap_remove(key) else return
   _ = @order.remove((place.due, place.ticket))
+  @shrink_if_sparse()
 }
 
 // Removes the key at the front and returns it with its note, unless it isn't due yet.
@@ -78,7 +81,14 @@ pub fn Line.pop_due(edit self, now: MonotonicTime) -> (K, Note)? {
   if (try @first_due()) > now { return none }
   first = try @order.pop_first()
   place = @places.swap_remove(first.value) else panic("a key in line has a place")
+  @shrink_if_sparse()
   (first.value, place.note)
+}
+
+fn Line.shrink_if_sparse(edit self) {
+  if not @peak.should_shrink(@places.size) { return }
+  @places.shrink_to_fit()
+  @order = copy @order  // A SortedMap frees its blocks, but not the room that it had to list them.
 }
 
 pub fn Line.first_due(self) -> MonotonicTime? {

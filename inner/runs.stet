@@ -3,6 +3,7 @@
 // An event is stored once, and not for each run, so a report costs the same however many workers
 // there are. Reports are numbered, since their times could tie with a run's.
 import sorted
+import ./peak { Peak }
 
 // The run hears the report that's numbered `first_report`, and all those after it. `is_retried`
 // says that one of its marks was a retry, which also skips the wait if the run fails.
@@ -23,7 +24,9 @@ pub type Runs<K: Key + Copy + Owned, Kind: Key + Copy + Owned> {
   // So that a run's events are found without the older ones.
   by_report: sorted.SortedMap<Int, Kind>,
   next_report: Int,
-  swept_at: Int,  // What `next_report` was at the last sweep.
+  unswept: Int,  // How many reports and ends of runs there have been since the last sweep.
+  holds_peak: Peak,
+  events_peak: Peak,
 }
   claim every _, hold in @holds { hold.id < @next_id and hold.first_report <= @next_report }
   claim @by_report.is_valid()
@@ -47,7 +50,9 @@ pub fn Runs.new() -> Runs<K, Kind> {
     last_report: Map(),
     by_report: sorted.SortedMap.new(),
     next_report: 0,
-    swept_at: 0,
+    unswept: 0,
+    holds_peak: Peak.new(),
+    events_peak: Peak.new(),
   }
 }
 
@@ -128,10 +133,7 @@ pub fn Runs.hear(edit self, kind: Kind) {
   }
 
   if @holds.is_empty() { return }
-
-  // A sweep visits every run, so it waits until enough reports have paid for it.
-  if @next_report - @swept_at >= @holds.size { @sweep() }
-
+  @sweep_if_due()
   number = @next_report
   @next_report += 1
   if @last_report.put(kind, number) is some(earlier) { _ = @by_report.remove(earlier) }
@@ -181,10 +183,21 @@ pub fn Runs.end(edit self, key: K) {
   claim every other: K { other == key or @keeps(old self, other) }
 
   @holds.swap_remove(key)
+  if @holds_peak.should_shrink(@holds.size) { @holds.shrink_to_fit() }
   if @holds.is_empty() {
     @last_report = Map()
     @by_report = sorted.SortedMap.new()
+  } else if not @last_report.is_empty() {
+    @sweep_if_due()
   }
+}
+
+// A sweep visits every run, so it waits until enough calls have paid for it.
+fn Runs.sweep_if_due(edit self) {
+  @unswept += 1
+  if @unswept < @holds.size { return }
+  @unswept = 0
+  @sweep()
 }
 
 // Forgets the events that came before every run in progress. Kinds can hold data, so a queue that's
@@ -199,7 +212,9 @@ fn Runs.sweep(edit self) {
   while @by_report.first() is some(first) and first.key < oldest {
     entry = @by_report.pop_first() else panic("it has a first entry")
     @last_report.swap_remove(entry.value)
+    if @events_peak.should_shrink(@last_report.size) {
+      @last_report.shrink_to_fit()
+      @by_report = copy @by_report  // As in a Line.
+    }
   }
-
-  @swept_at = @next_report
 }

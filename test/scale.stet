@@ -151,6 +151,27 @@ fn keys_that_come_and_go() {
   check(queue.explain_all(now).size == 1)
 }
 
+// A queue that shrank its tables at a fixed size, or too eagerly, would move them all on each wave.
+fn keys_that_rise_and_fall() {
+  now = Clock.monotonic()
+  var queue = Queue<Int, Event>.new(), size = 1 << 18
+  for key in 0..size { queue.mark(key, now) }
+  while size > 0 {
+    for _ in 0..5000 {
+      for key in size - 2..size + 2 { queue.mark(key, now) }
+      for key in size - 2..size + 2 { queue.forget(key) }
+    }
+
+    for key in size / 2..size { queue.forget(key) }
+    size /= 2
+  }
+
+  for _ in 0..key_count / 1000 {
+    for key in -2..1000 { queue.mark(key, now) }
+    check(drain(edit queue, now, _ => :done) == 1002)
+  }
+}
+
 // The run needs every one of these events, so no sweep can forget any.
 fn one_long_run() {
   now = Clock.monotonic()
@@ -283,6 +304,7 @@ fn main() {
   timed("fail one key a million times", () => with_cpu_limit(one_key_that_always_fails))
   for place in Place.all { with_cpu_limit(() => forget_all(place)) }
   timed("make and forget a million keys", () => with_little_memory(keys_that_come_and_go))
+  timed("rise and fall", () => with_cpu_limit(keys_that_rise_and_fall))
   timed("every call in a crowd", () => with_cpu_limit(every_call_in_a_crowd))
   timed("report during one long run", one_long_run)
   timed("explain the runs that came after it", () => with_cpu_limit(explain_after_long_run))
