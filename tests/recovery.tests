@@ -416,3 +416,59 @@ test "a forgotten key's old retry delay doesn't cut short its next one" {
   serve_for_a_minute()
   expect Runs.entries() == [("a", 5000)]
 }
+
+test "retry now frees a stopped pool's key, with its failures, and a mark doesn't" {
+  sim.set_max_delay(0ms)
+  with Jobs = pool.new<Text, Event>(retry_after_panic: forever) {
+    Jobs.mark("a")
+    _ = tasks.all(
+      () => until_stopped(2s, () => pool.serve(Jobs, 2, run => {
+        if run.key == "a" and run.failure_count == 0 {
+          :failed("timeout", [])
+        } else {
+          never_answer(run)
+        }
+      })),
+      () => {
+        pause_until(1500ms)
+        _ = tasks.within(1m, () => pool.serve(Jobs, 2, run => {
+          expect run.failure_count == 1 and run.reason == :marked_during_run
+          expect "{Jobs.explain("a")}" == `running for 0s; 1 failure, most recently "timeout"`
+          reconcile(run)
+        }))
+      },
+      () => {
+        pause_until(1s)
+        Jobs.mark("b")
+        pause_until(3s)
+        for key in ["a", "b"] { Jobs.mark(key) }
+        pause_until(4s)
+        Jobs.retry_now("a")
+        pause_until(60s)
+        expect "{Jobs.explain("b")}" == "running for 59s, marked to run again"
+      },
+    )
+
+    expect Runs.entries() == [("a", 4000)] and Jobs.explain("a") == :idle
+  }
+}
+
+test "a stopped pool's key that's retried now still waits for its cleanup" {
+  (is_retry, called_at, run_at) =
+    each((true, 700ms, 4s), (true, 2s, 4s), (true, 6s, 6s), (false, 700ms, 11s), (false, 6s, 11s))
+  with Jobs = pool.new<Text, Event>() {
+    _ = tasks.all(
+      () => doomed_pool(["a"], 1s, _ => hold_resource_in(:the_run, 3s)),
+      () => {
+        pause_until(500ms)
+        serve_for_a_minute()
+      },
+      () => {
+        pause_until(called_at)
+        if is_retry { Jobs.retry_now("a") } else { Jobs.mark("a") }
+      },
+    )
+  }
+
+  expect Runs.entries() == [("released", 4000), ("a", run_at.ms())]
+}
