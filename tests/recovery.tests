@@ -472,3 +472,52 @@ test "a stopped pool's key that's retried now still waits for its cleanup" {
 
   expect Runs.entries() == [("released", 4000), ("a", run_at.ms())]
 }
+
+type Call = nothing | mark | retry_now | forget
+
+// Says when "a" should next run, if its pool is stopped at 1 s and it gets these calls.
+fn next_run(calls: [(Duration, Call)], retry_delay: Duration, release_time: Duration) -> Duration? {
+  var free_at = 1s + max(retry_delay, release_time), is_wanted = true
+  for (time, call) in calls {
+    if call is :nothing { continue }
+    if time > free_at and is_wanted { break }
+    free_at = if call is :mark { max(time, free_at) } else { max(time, 1s + release_time) }
+    is_wanted = call is not :forget
+  }
+
+  if is_wanted and free_at < 1m { free_at } else { none }
+}
+
+// There are two calls during the run, one during its cleanup, one after that, and one after the
+// retry delay, unless that's forever.
+test "a stopped run's key runs as soon as it's wanted and free, whatever calls it gets" {
+  calls = [500ms, 700ms, 1500ms, 3s, 5s].map(time => (time, each(Call.all)))
+  (retry_delay, release_time) = (each(3s, forever), each(0s, 1s))
+  with Jobs = pool.new<Text, Event>(retry_after_panic: retry_delay) {
+    _ = tasks.all(
+      () => doomed_pool(["a", "b"], 1s, run => {
+        if run.key == "a" { hold_resource_in(:the_run, release_time) } else { never_answer(run) }
+      }),
+      () => {
+        pause(100ms)
+        serve_for_a_minute()
+      },
+      () => for (time, call) in calls {
+        pause_until(time)
+        match call {
+          :nothing => {}
+          :mark => Jobs.mark("a")
+          :retry_now => Jobs.retry_now("a")
+          :forget => Jobs.forget("a")
+        }
+      },
+    )
+  }
+
+  expect first_run("a") == next_run(calls, retry_delay, release_time)
+  expect first_run("b") == next_run([], retry_delay, release_time)
+}
+
+fn first_run(key: Str) -> Duration? {
+  (try Runs.entries().first_where(entry => entry.0 == key)).1 * 1ms
+}
