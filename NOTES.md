@@ -85,9 +85,12 @@ apply again from its next mark.
   stopped, leaves the count and the message as they were, and doesn't back off. The next run has the
   reason `delay_ended`, unless the key was marked.
 - If a whole pool is stopped, as by a panic in the request that called `serve`, its keys are shown
-  as running, even if they're marked or retried now, until the retry delay has passed and their
-  runs' cleanups have ended. Then another pool may take them. The delay counts from when the queue
-  notices the stop, which is at once if a free worker or `wait_until_settled` is waiting.
+  as running until the retry delay has passed and their runs' cleanups have ended. Then another pool
+  may take them. The delay counts from when the queue notices the stop, which is at once if a free
+  worker or `wait_until_settled` is waiting.
+- Retry now ends a stopped pool's key's retry delay, whether it's made after the stop or during the
+  run that's stopped. The key is still held for the cleanups, and keeps its count and message. A
+  plain mark ends no such delay.
 - A closed queue still takes marks, retries, reports and forgettings, and can't be opened again.
 
 ### Limits

@@ -67,6 +67,8 @@ demo/main.stet is a longer program, in which services wait for each other.
 - If a whole pool is stopped, as by a panic in the request that called `serve`, another pool gets
   its keys after `retry_after_panic`, with their failures unchanged. No key runs again until its
   last run's cleanups have ended, so the delay can be as short as you like.
+- `retry_now` ends that delay for its key, even if it's called during the run that's stopped. A mark
+  doesn't.
 - `wait_until_settled` returns true as soon as the queue has been settled at any moment since that
   wait began, which is when no key is running, ready, delayed or backing off. **The queue may be
   busy again by then,** if anyone else marks, retries or reports.
@@ -133,8 +135,8 @@ the odd call moves a whole table. Two things can cost more:
 - The queue remembers each different kind that's reported until the runs in progress have ended, at
   about 50 MB for a million small ones. So if your kinds hold data, put a time limit on your work.
 - If a pool is stopped with thousands of runs whose cleanups outlast the retry delay, taking their
-  keys back is slow: about 1 s for 5,000 runs, and 15 s for 20,000. For forgotten keys, that's
-  any cleanup that waits.
+  keys back is slow: about 1 s for 5,000 runs, and 15 s for 20,000. For keys that are forgotten
+  or retried now, that's any cleanup that waits.
 
 ## What's proved
 The proofs are about `Queue`, and not `pool`. They're for Text keys and one sample type of kinds.

@@ -73,9 +73,11 @@ pub fn SharedQueue.mark(edit self, take key: K) uses Clock, tasks {
   @changed.wake_all()
 }
 
+// It also ends the retry delay of a key whose pool was stopped, or is stopped during this run.
 pub fn SharedQueue.retry_now(edit self, take key: K) uses Clock, tasks {
   @note_if_settled()
   @queue.retry_now(key, Clock.monotonic())
+  @end_retry_delay(key)
   @changed.wake_all()
 }
 
@@ -274,8 +276,9 @@ fn SharedQueue.remove_holder(edit self, run_id: Int) -> Holder<K, Kind> {
 }
 
 // Takes back the keys of pools that were stopped. Such a run keeps its key, even against a mark,
-// until the retry delay has passed and its cleanups have ended. A forgotten key has no such delay.
-// The run's `end_wake` comes once at the stop, and again after those cleanups.
+// until the retry delay has passed and its cleanups have ended. A key that's forgotten or retried
+// now has no such delay. The run's `end_wake` comes once at the stop, and again after those
+// cleanups.
 internal fn SharedQueue.finish_stopped_runs(edit self) uses Clock, tasks {
   ends = tasks.end_wake_count()
   if ends != @ends_seen {
@@ -284,7 +287,7 @@ internal fn SharedQueue.finish_stopped_runs(edit self) uses Clock, tasks {
       if not @holders[id].unit.has_ended() { continue }
       holder = @remove_holder(id)
       key = holder.run.key
-      if @queue.was_forgotten_during_run(key) {
+      if @queue.was_retried_or_forgotten(key) {
         @cleaning_up.push(holder)
       } else {
         @retry_delays.put(key, Clock.monotonic() + @retry_after_panic, ())

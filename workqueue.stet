@@ -369,6 +369,11 @@ internal fn Queue.was_forgotten_during_run(self, key: K) -> Bool {
   @runs.holds.get(key) is some(hold) and hold.is_forgotten
 }
 
+// Whether the key is running, and has been retried now or forgotten since that run began.
+internal fn Queue.was_retried_or_forgotten(self, key: K) -> Bool {
+  @runs.holds.get(key) is some(hold) and (hold.is_retried or hold.is_forgotten)
+}
+
 // Whether the key is running, and will be idle however that run ends.
 internal fn Queue.is_gone_after_run(self, key: K) -> Bool {
   @runs.holds.get(key) is some(hold) and hold.is_forgotten and not hold.is_marked
