@@ -9,7 +9,7 @@
 Retry now counts as a mark in all of these, except where rule 8 tells them apart. Forgetting a key
 is the one exception to rules 2, 3, 5, 8 and 9. It ends what the queue owed that key, and the rules
 apply again from its next mark.
-1. A key is never held by two workers.
+1. A key is never held by two workers, and a run's cleanups count as holding it.
 2. Marking a key during its run causes exactly one more run, however often it's marked. If the run
    fails, its retry is that run.
 3. A parked key never misses an event that it asked for, even one that came during its run, just
@@ -70,8 +70,8 @@ apply again from its next mark.
 - If the key is marked after the forgetting and before that run ends, it joins the back of the line
   at that end, with the reason `marked_during_run`. It doesn't back off, even if the run failed.
 - A stopped pool's key has no retry delay if it's forgotten, before or after the stop. It's only
-  held until its run's cleanups have ended, and a wait to settle waits for those even if the queue
-  is closed.
+  held for the cleanups, as under Pools, and a wait to settle waits for those even if the queue is
+  closed.
 - A wait to settle returns as soon as a forgetting leaves nothing to wait for.
 
 ### Pools
@@ -88,6 +88,9 @@ apply again from its next mark.
   as running until the retry delay has passed and their runs' cleanups have ended. Then another pool
   may take them. The delay counts from when the queue notices the stop, which is at once if a free
   worker or `wait_until_settled` is waiting.
+- A stopped pool's key is always held until its own run's cleanups have ended. It may be held until
+  those of all the work that was stopped with it have, even if its run has none. They run one at a
+  time, so their times add up. It never waits for the cleanups of a separate stop.
 - Retry now ends a stopped pool's key's retry delay, whether it's made after the stop or during the
   run that's stopped. The key is still held for the cleanups, and keeps its count and message. A
   plain mark ends no such delay.

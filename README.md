@@ -69,6 +69,10 @@ demo/main.stet is a longer program, in which services wait for each other.
   last run's cleanups have ended, so the delay can be as short as you like.
 - `retry_now` ends that delay for its key, even if it's called during the run that's stopped. A mark
   doesn't.
+- **A stopped pool's key may also wait for the other runs' cleanups, and their times add up,** even
+  if its own run has none. Stet runs the cleanups of everything that one panic or limit stops one at
+  a time, including any work beside the pool, and the queue can't tell that a run is over until its
+  turn. So 400 cleanups of 10 ms can hold a key for 4 s.
 - `wait_until_settled` returns true as soon as the queue has been settled at any moment since that
   wait began, which is when no key is running, ready, delayed or backing off. **The queue may be
   busy again by then,** if anyone else marks, retries or reports.
@@ -97,8 +101,8 @@ Call `forget(key)`, on a pool's queue or on a `Queue`. It works wherever the key
   it ends, its ending is ignored.
 - Until that run ends, the key is shown as running and the queue isn't settled. If you mark it again
   in that time, it runs once the old run has ended, with no failures.
-- A stopped pool's key doesn't wait for `retry_after_panic` if it's forgotten, but only for its
-  run's cleanups.
+- A stopped pool's key doesn't wait for `retry_after_panic` if it's forgotten. It still waits for
+  the cleanups, which may include those of the other runs that were stopped with it.
 
 ## In a loop of your own
 `Queue` is a plain value that needs no permissions, since you tell it the time.
@@ -136,7 +140,7 @@ the odd call moves a whole table. Two things can cost more:
   about 50 MB for a million small ones. So if your kinds hold data, put a time limit on your work.
 - If a pool is stopped with thousands of runs whose cleanups outlast the retry delay, taking their
   keys back is slow: about 1 s for 5,000 runs, and 15 s for 20,000. For keys that are forgotten
-  or retried now, that's any cleanup that waits.
+  or retried now, that's any cleanup that waits. The cleanups' own times come on top of that.
 
 ## What's proved
 The proofs are about `Queue`, and not `pool`. They're for Text keys and one sample type of kinds.

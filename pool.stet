@@ -35,7 +35,9 @@ pub port type SharedQueue<K: Key + Copy + Owned, Kind: Key + Copy + Owned> {
 // that called `serve`, it can't finish the run, so the queue does.
 //
 // A stopped unit counts as ended before its cleanups have run, but it keeps a semaphore's permit
-// until they have. So the work is done under a permit, which nobody else ever asks for.
+// until they have. So the work is done under a permit, which nobody else ever asks for. The
+// runtime cleans up after a stopped pool's runs one at a time, and gives each permit back in its
+// turn. Nothing tells us any sooner that a run has no cleanups, so its key waits for that too.
 type Holder<K: Copy + Owned, Kind: Copy + Owned> {
   run: Run<K, Kind>,
   unit: tasks.UnitId,

@@ -521,3 +521,54 @@ test "a stopped run's key runs as soon as it's wanted and free, whatever calls i
 fn first_run(key: Str) -> Duration? {
   (try Runs.entries().first_where(entry => entry.0 == key)).1 * 1ms
 }
+
+// The runtime runs a stopped pool's cleanups one at a time, and only says that a run is over when
+// its turn comes. Until then, a run with no cleanups looks just like one whose cleanups are to
+// come.
+test "a stopped pool's keys wait for their own cleanups, and at most for all of its cleanups in turn" {
+  keys = ["a", "b", "c"]
+  release_times = keys.map(_ => each(0s, 3s))
+  is_forgotten = each(false, true)
+  with Jobs = pool.new<Text, Event>(retry_after_panic: if is_forgotten { forever } else { 0s }) {
+    _ = tasks.all(
+      () => doomed_pool(["a", "b", "c"], 1s, run => {
+        time = release_times[keys.find(run.key) else panic("it's one of the keys")]
+        if time == 0s { return never_answer(run) }
+        _resource = NamedResource { key: run.key, time }
+        never_answer(run)
+      }),
+      () => {
+        pause_until(500ms)
+        for key in keys {
+          if is_forgotten {
+            Jobs.forget(key)
+            Jobs.mark(key)
+          }
+        }
+
+        serve_for_a_minute()
+      },
+    )
+  }
+
+  all_released_at = 1s + release_times.sum(time => time.ms()) * 1ms
+  for at, key in keys {
+    released_at = if release_times[at] == 0s {
+      1s
+    } else {
+      first_run("{key} released") else panic("it has a cleanup")
+    }
+
+    expect first_run(key) is some(time) and released_at <= time <= all_released_at
+  }
+
+  // The times add up, so README.md can't promise any less.
+  expect Runs.entries().last()?.1 == all_released_at.ms()
+}
+
+unique type NamedResource { key: Text, time: Duration } cleanup release_named(key, time)
+
+fn release_named(key: Str, time: Duration) {
+  pause(time)
+  Runs.note("{key} released")
+}
