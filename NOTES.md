@@ -1,9 +1,7 @@
 # Notes
 
 ## Open questions about the spec
-- **Is a key idle if it's forgotten during its run?** Here it isn't until that run ends. The ticket
-  says that a forgotten key is idle, and that a later mark puts it in line. But a worker still holds
-  it, so rules 1 and 7 come first: it's listed as running, and such a mark waits for the run's end.
+None.
 
 ## Rules that must always hold
 Retry now counts as a mark in all of these, except where rule 8 tells them apart. Forgetting a key
@@ -65,8 +63,9 @@ apply again from its next mark.
   its marks and retries so far. It does nothing to an idle key.
 - A run in progress goes on, and is finished as usual. Its ending is ignored, whether that's an
   answer, a panic, a limit, a cancel or the stop of its whole pool.
-- Until then the key is shown as running, with no failures and none of its earlier marks, and the
-  queue isn't settled. The events that the run has seen are still listed, but can't cause a run.
+- Until then the key isn't idle, since a worker still holds it. It's shown as running, with no
+  failures and none of its earlier marks, and the queue isn't settled. The events that the run has
+  seen are still listed, but can't cause a run.
 - If the key is marked after the forgetting and before that run ends, it joins the back of the line
   at that end, with the reason `marked_during_run`. It doesn't back off, even if the run failed.
 - A stopped pool's key has no retry delay if it's forgotten, before or after the stop. It's only
@@ -104,15 +103,25 @@ apply again from its next mark.
   with an old time goes ahead of those marked before it, even if it was already ready. At a time
   before a key became ready, it isn't given out, and is shown as delayed, or as backing off if it's
   due at the end of such a wait. Pools read the clock themselves, and aren't affected.
-- A run has no time limit. One that never ends holds its key for good, and the queue remembers every
-  kind that's reported from then on, to keep rules 3 and 9.
+- A run has no time limit. One that never ends holds its key for good, even if that's forgotten, and
+  the queue remembers every kind that's reported from then on, to keep rules 3 and 9.
+- Failing work never backs off if it causes a kind that it names, by rule 9, or if it forgets and
+  marks its own key, by rule 10. In the second case it's always told of no failures.
+- A pool's deadline cancels its runs. So a run that panics after that deadline counts no failure,
+  and a key that does so in each pool in turn never backs off.
 - Events that no run needs any more are dropped within as many further reports or ends of runs as
   there are runs in progress. A stopped pool's runs keep their memory until the queue notices the
   stop.
 - After a panic or a limit, the message only gives the kind of stop, such as "the work panicked" or
   "the work ran out of memory". The panic's own text and line are only in the log. A package can't
   read those unless its users trust it with all of their program's rights.
-- A run hasn't failed if it uses up a limit on the total CPU time of whatever called `serve`. That
-  limit stops the whole pool, and the queue can't tell which run was to blame, so the keys come back
-  as from any stopped pool. A limit on memory or on each time slice stops just the run, which is a
-  failure.
+- A run hasn't failed if it uses up a limit on the CPU time of whatever called `serve`, in total or
+  between waits. That limit stops the whole pool, and the queue can't tell which run was to blame,
+  so the keys come back as from any stopped pool. A limit on memory or on each time slice stops just
+  the run, which is a failure.
+- A limit on memory around `serve` fails the run that asks for more, which may not be the one that
+  holds the most.
+- The time to take back a stopped pool's keys grows with the square of their number, if their
+  cleanups wait at all and outlast the retry delay.
+- `explain_all` gives each running key its own copy of the kinds that it has seen. A pool's queue
+  takes no other call in that time.

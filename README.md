@@ -63,7 +63,8 @@ demo/main.stet is a longer program, in which services wait for each other.
   lists every key.
 - A run that panics, or that a limit stops, is a failure with no kinds and a message such as "the
   work panicked". It waits for its backoff, but at least 10 s, or `pool.new(retry_after_panic: …)`.
-- A run that's canceled goes back in line, whatever it answered, with its failures unchanged.
+- A run that's canceled, as by its pool's deadline, goes back in line with its failures unchanged,
+  whatever it answered and even if it then panicked.
 - If a whole pool is stopped, as by a panic in the request that called `serve`, another pool gets
   its keys after `retry_after_panic`, with their failures unchanged. No key runs again until its
   last run's cleanups have ended, so the delay can be as short as you like.
@@ -88,6 +89,9 @@ This is the same in a pool and in a loop of your own.
   count so far, so a worker can give up by answering `:done` or `:park([])`.
 - Once you've mended the cause, call `retry_now` on the key. It's a mark that also ends the wait,
   even if it's made during the run that fails. The count stays, as it does after an event.
+- **Failing work never backs off if it causes a kind that it names, or forgets and marks its own
+  key.** It runs again at once, as fast as it can fail. So don't name "object changed" in work that
+  writes its error to that object, and take care with work that deletes its object and remakes it.
 - An explanation gives the count and the last message, as in
   `backing off for another 2s, or until network_up; 2 failures, most recently "timeout"`.
 
@@ -135,9 +139,11 @@ wrong queue ends that queue's own run, and its key can go to a second worker.
 With a million keys in the queue, marking, taking, finishing, waking or forgetting one takes a
 microsecond or two. A pool adds about 5 µs to a run. A queue's memory follows what it holds now, and
 not the most that it ever held. Its tables shrink as keys leave, so those times are averages, and
-the odd call moves a whole table. Two things can cost more:
+the odd call moves a whole table. Three things can cost more:
 - The queue remembers each different kind that's reported until the runs in progress have ended, at
   about 50 MB for a million small ones. So if your kinds hold data, put a time limit on your work.
+- `explain_all` copies those kinds for each running key. With 500 runs that have seen 100,000 kinds,
+  that's about 2 s and over 1 GB.
 - If a pool is stopped with thousands of runs whose cleanups outlast the retry delay, taking their
   keys back is slow: about 1 s for 5,000 runs, and 15 s for 20,000. For keys that are forgotten
   or retried now, that's any cleanup that waits. The cleanups' own times come on top of that.
