@@ -89,7 +89,7 @@ apply again from its next mark.
   worker or `wait_until_settled` is waiting.
 - A stopped pool's key is always held until its own run's cleanups have ended. It may be held until
   those of all the work that was stopped with it have, even if its run has none. They run one at a
-  time, so their times add up. It never waits for the cleanups of a separate stop.
+  time, so their times add up.
 - Retry now ends a stopped pool's key's retry delay, whether it's made after the stop or during the
   run that's stopped. The key is still held for the cleanups, and keeps its count and message. A
   plain mark ends no such delay.
