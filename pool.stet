@@ -28,7 +28,8 @@ pub port type SharedQueue<K: Key + Copy + Owned, Kind: Key + Copy + Owned> {
   stopped_peak: Peak,
   retry_after_panic: Duration,
   ends_seen: Int,      // What `tasks.end_wake_count` was when the holders were last checked.
-  settled_count: Int,  // How many calls that could add work have found the queue settled.
+  settled_count: Int,  // How many settlings have been noted for the waits in progress.
+  is_awaited: Bool,    // Whether a wait to settle has begun since the last of those.
 }
 
 // The unit of work that has a run. If its whole pool is stopped, as by a panic in the request
@@ -66,6 +67,7 @@ pub fn new<K: Key + Copy + Owned, Kind: Key + Copy + Owned>(
     retry_after_panic,
     ends_seen: tasks.end_wake_count(),
     settled_count: 0,
+    is_awaited: false,
   }
 }
 
@@ -156,7 +158,7 @@ pub fn wait_until_settled<K: Key + Copy + Owned, Kind: Key + Copy + Owned>(
   queue: port SharedQueue<K, Kind>,
   timeout: Duration = forever,
 ) -> Bool uses tasks {
-  since = queue.times_settled()
+  since = queue.begin_wait()
   relay = queue.changed_key().wake_one_at_end()  // As in `serve`.
   _ = queue.changed_key().wait_until(timeout, () => queue.progress(since) is not :busy)
 
@@ -203,7 +205,7 @@ internal type Ending<Kind: Copy + Owned> = answered(Outcome<Kind>) | crashed(Tex
 
 internal type Progress = busy | settled | closed_with_work_left
 
-// `since` is what `times_settled` returned when the wait began.
+// `since` is what `begin_wait` returned.
 internal fn SharedQueue.progress(edit self, since: Int) -> Progress uses Clock, tasks {
   @finish_stopped_runs()
   if @settled_count > since or @is_settled() { return :settled }
@@ -214,11 +216,17 @@ internal fn SharedQueue.progress(edit self, since: Int) -> Progress uses Clock, 
   :closed_with_work_left
 }
 
-internal fn SharedQueue.times_settled(self) -> Int { @settled_count }
+internal fn SharedQueue.begin_wait(edit self) -> Int {
+  @is_awaited = true
+  @settled_count
+}
 
 // Every call that can add work begins with this, since a wait may not get to look before it does.
+// With no wait to take them back, there could be any number of stopped runs to look through.
 fn SharedQueue.note_if_settled(edit self) {
-  if @is_settled() { @settled_count += 1 }
+  if not @is_awaited or not @is_settled() { return }
+  @settled_count += 1
+  @is_awaited = false
 }
 
 // A stopped run may be over before the queue has taken it back. This allows for that without taking

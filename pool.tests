@@ -103,7 +103,7 @@ MarkAfterLook is Jobs {
   }
 
   forward mark, retry_now, forget, report, explain, explain_all, close, progress, changed_key
-  forward times_settled, handle_permit, finish, finish_stopped_runs
+  forward begin_wait, handle_permit, finish, finish_stopped_runs
 }
 
 test "a mark that comes just as a pool is going to sleep isn't missed" {

@@ -298,6 +298,32 @@ fn forget_in_shared_queue() {
   }
 }
 
+fn stop_pool_of(workers: pool.WorkerCount) {
+  for key in 0..workers { Jobs.mark(key) }
+  tasks.isolated(() => {
+    _ = tasks.all(
+      () => pool.serve(Jobs, workers, _ => {
+        _ = tasks.sleep(1h)
+        :done
+      }),
+      () => {
+        while Jobs.explain(workers - 1) is not :running(_) and tasks.sleep(1ms) is :woke {}
+        panic("a bug beside the pool")
+      },
+    )
+  }) catch _ {}
+}
+
+// Nobody is there to notice the stop, so the queue still has all of those runs.
+fn report_after_stop() {
+  with Jobs = pool.new<Int, Event>() {
+    stop_pool_of(2000)
+    for key in 0..2000 { Jobs.forget(key) }
+    timed("report after a stop", () => for _ in 0..key_count { Jobs.report(:everyone) })
+    check(pool.wait_until_settled(Jobs, timeout: 1s))
+  }
+}
+
 fn main() {
   plain_queue()
   with_cpu_limit(failing_queue)
@@ -312,4 +338,5 @@ fn main() {
   timed("200,000 runs by 1,000 workers", () => shared_queue(1, 1000))
   timed("200,000 runs on 3 cores", () => shared_queue(3, 8))
   with_cpu_limit(forget_in_shared_queue)
+  with_cpu_limit(report_after_stop)
 }
