@@ -311,6 +311,7 @@ internal fn SharedQueue.finish_stopped_runs(edit self) uses Clock, tasks {
   }
 
   while not @stopped.is_empty() and @retry_delays.pop_due(Clock.monotonic()) is some((key, _)) {
+    if not @stopped.has(key) { panic("a key with a retry delay was stopped") }
     @end_retry_delay(key)
   }
 }
