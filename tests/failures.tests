@@ -1,35 +1,12 @@
 // Keys that fail, in a queue that's told the time.
-import ../workqueue { BackingOff, Backoff, Failures, Queue, Reason, Run }
+import ../workqueue { BackingOff, Backoff, Failures, Queue, Reason }
+import ./helpers { answer_next, at, drain, marked, next }
 
 type Jobs = Queue<Text, Text>
 
-fn at(time: Duration) -> MonotonicTime { MonotonicTime.distant_past() + 1h + time }
-
-// Starts a run of the key that's at the front of the line.
-fn next(edit queue: Jobs, time: Duration) -> Run<Text, Text> {
-  queue.next(at(time)) else panic("a key should be ready")
-}
-
 // Runs the key that's at the front of the line, which fails at once.
 fn fail_next(edit queue: Jobs, time: Duration, kinds: [Text] = []) {
-  queue.finish(next(edit queue, time), :failed("timeout", kinds), at(time))
-}
-
-// Runs every ready key to its end, and returns them in order.
-fn drain(edit queue: Jobs, time: Duration) -> List<(Text, Reason<Text>)> {
-  var seen = List<(Text, Reason<Text>)>()
-  while queue.next(at(time)) is some(run) {
-    seen.push((run.key, run.reason))
-    queue.finish(run, :done, at(time))
-  }
-
-  seen
-}
-
-fn marked(keys: [Str]) -> Jobs {
-  var queue = Jobs.new()
-  for key in keys { queue.mark(key, at(0s)) }
-  queue
+  answer_next(edit queue, time, :failed("timeout", kinds))
 }
 
 test "a key that always fails waits twice as long each time, up to the longest wait" {

@@ -1,7 +1,6 @@
 // Keys that are forgotten, in a queue that's told the time.
-import ../workqueue { BackingOff, Failures, NotRunning, Outcome, Queue, Run }
-
-type Jobs = Queue<Text, Text>
+import ../workqueue { BackingOff, Failures, NotRunning, Outcome }
+import ./helpers { answer_next, at, drain, marked, next }
 
 const every_answer: List<Outcome<Text>> = [
   :done,
@@ -11,35 +10,6 @@ const every_answer: List<Outcome<Text>> = [
   :failed("timeout", ["db up"]),
 ]
 
-fn at(time: Duration) -> MonotonicTime { MonotonicTime.distant_past() + 1h + time }
-
-fn marked(keys: [Str]) -> Jobs {
-  var queue = Jobs.new()
-  for key in keys { queue.mark(key, at(0s)) }
-  queue
-}
-
-// Starts a run of the key that's at the front of the line.
-fn next(edit queue: Jobs, time: Duration) -> Run<Text, Text> {
-  queue.next(at(time)) else panic("a key should be ready")
-}
-
-// Runs the key that's at the front of the line, which answers at once.
-fn answer_next(edit queue: Jobs, time: Duration, outcome: Outcome<Text>) {
-  queue.finish(next(edit queue, time), outcome, at(time))
-}
-
-// Runs every ready key to its end, and returns them in order.
-fn drain(edit queue: Jobs, time: Duration) -> List<Text> {
-  var seen = List<Text>()
-  while queue.next(at(time)) is some(run) {
-    seen.push(run.key)
-    queue.finish(run, :done, at(time))
-  }
-
-  seen
-}
-
 test "a ready key gives up its place, and a later mark puts it at the back" {
   var queue = marked(["a", "b", "c"])
   queue.forget("b")
@@ -47,7 +17,7 @@ test "a ready key gives up its place, and a later mark puts it at the back" {
   expect queue.explain_all(at(1s)).map(entry => entry.0) == ["a", "c"]
   expect queue.explain("c", at(1s)) is :ready(ready) and ready.ahead == 1
   queue.mark("b", at(2s))
-  expect drain(edit queue, 2s) == ["a", "c", "b"]
+  expect drain(edit queue, 2s) == [("a", :marked), ("c", :marked), ("b", :marked)]
 }
 
 test "a delayed key no longer counts for the next due time" {
@@ -65,7 +35,7 @@ test "a parked key isn't woken, and forgetting an idle key does nothing" {
   for _ in 0..3 { answer_next(edit queue, 0s, :park(["db up"])) }
   for key in ["b", "b", "z", "z"] { queue.forget(key) }
   queue.report("db up", at(2s))
-  expect drain(edit queue, 2s) == ["a", "c"]
+  expect drain(edit queue, 2s) == [("a", :event("db up")), ("c", :event("db up"))]
   for key in ["b", "z"] { expect queue.explain(key, at(2s)) == :idle }
 }
 
@@ -83,7 +53,7 @@ test "a failing key starts afresh, with none of its old wait, count or kinds" {
   failures = Failures { count: 1, message: "timeout" }
   expect queue.explain("a", at(4.5s))
     == :backing_off(BackingOff { left: 500ms, failures, kinds: [] })
-  expect drain(edit queue, 5s) == ["a"]
+  expect drain(edit queue, 5s) == [("a", :backoff_ended)]
   expect queue.next(at(7s)) is none
 }
 
@@ -129,7 +99,7 @@ test "a key that's marked again during a forgotten run waits for it, and then ru
   // The new run's answer counts as usual.
   queue.finish(run, :failed("timeout", []), at(3s))
   expect queue.next_due() == at(4s)
-  expect drain(edit queue, 4s) == ["a"]
+  expect drain(edit queue, 4s) == [("a", :backoff_ended)]
 }
 
 test "a second forgetting drops the marks that came after the first" {
