@@ -1,52 +1,15 @@
 import sim
-import ./workqueue { BackingOff, Failures, Reason }
-
-type Event = disk | network
-
-shared port Jobs = SharedQueue<Text, Event>
-shared port Runs = Diary { note, entries }
-
-// The runs that began, with their reasons, and the milliseconds since the test began.
-type Diary { began: MonotonicTime, runs: List<(Text, Reason<Event>, Int)> = [] }
-
-fn Diary.note(edit self, run: Run<Text, Event>) {
-  @runs.push((run.key, run.reason, (Clock.monotonic() - @began).ms()))
+import ./tests/pool/helpers {
+  Diary, Entries, Event, Jobs, SlowToRelease, hold_resource, pause, take_a_second, until_stopped,
+  with_pool,
 }
+import ./workqueue { BackingOff, Failures }
 
-fn Diary.entries(self) -> List<(Text, Reason<Event>, Int)> { @runs }
-
-with Jobs = new<Text, Event>(), Runs = Diary { began: Clock.monotonic() }
-
-fn pause(time: Duration) { _ = tasks.sleep(time) }
-
-// Runs the script beside a pool, and closes the queue a minute later.
-fn with_pool(
-  workers: WorkerCount,
-  work: concurrent fn(Run<Text, Event>) -> Outcome<Event>,
-  script: fn(),
-) {
-  sim.set_max_delay(0ms)
-  _ = tasks.all(
-    () => {
-      script()
-      pause(1m)
-      Jobs.close()
-    },
-    () => serve(Jobs, workers, run => {
-      Runs.note(run)
-      work(run)
-    }),
-  )
-}
-
-fn take_a_second(_run: Run<Text, Event>) -> Outcome<Event> {
-  pause(1s)
-  :done
-}
+with Jobs = new<Text, Event>(), Diary = Entries.new()
 
 test "no more keys run at once than there are workers" {
   with_pool(2, take_a_second, () => for key in ["a", "b", "c"] { Jobs.mark(key) })
-  expect Runs.entries() == [("a", :marked, 0), ("b", :marked, 0), ("c", :marked, 1000)]
+  expect Diary.runs() == [("a", :marked, 0), ("b", :marked, 0), ("c", :marked, 1000)]
 }
 
 test "a free worker leaves a marked key alone until its run has ended" {
@@ -59,7 +22,7 @@ test "a free worker leaves a marked key alone until its run has ended" {
     },
   )
 
-  expect Runs.entries() == [("a", :marked, 0), ("a", :marked_during_run, 1000)]
+  expect Diary.runs() == [("a", :marked, 0), ("a", :marked_during_run, 1000)]
 }
 
 test "a pool that's asleep wakes for the end of a delay, an event and a shorter delay" {
@@ -82,7 +45,7 @@ test "a pool that's asleep wakes for the end of a delay, an event and a shorter 
     },
   )
 
-  expect Runs.entries() == [
+  expect Diary.runs() == [
     ("slow", :marked, 0),
     ("blocked", :marked, 0),
     ("quick", :marked, 2000),
@@ -111,7 +74,7 @@ test "a mark that comes just as a pool is going to sleep isn't missed" {
     with_pool(1, _ => :done, () => {})
   }
 
-  expect Runs.entries() == [("a", :marked, 0)]
+  expect Diary.runs() == [("a", :marked, 0)]
 }
 
 test "closing lets the runs in progress end, and keeps the other keys" {
@@ -121,7 +84,7 @@ test "closing lets the runs in progress end, and keeps the other keys" {
     Jobs.close()
   })
 
-  expect Runs.entries() == [("a", :marked, 0)]
+  expect Diary.runs() == [("a", :marked, 0)]
   expect Jobs.explain_all().map(entry => entry.0) == ["b"]
 }
 
@@ -145,11 +108,9 @@ test "a run that panics is tried again later, and the other keys go on" {
     },
   )
 
-  expect Runs.entries()
+  expect Diary.runs()
     == [("bad", :marked, 0), ("good", :marked, 1000), ("bad", :backoff_ended, 10_000)]
 }
-
-unique type SlowToRelease {} cleanup pause(2s)
 
 test "a key whose run panics isn't run again until that run's cleanups have ended" {
   sim.allow_panics(1)
@@ -158,7 +119,7 @@ test "a key whose run panics isn't run again until that run's cleanups have ende
     2,
     run => {
       if run.reason is not :marked { return :done }
-      _resource = SlowToRelease {}
+      _resource = SlowToRelease(run.key, 2s)
       if is_retried { Jobs.retry_now(run.key) } else { Jobs.mark(run.key) }
       panic("a bug")
     },
@@ -169,7 +130,7 @@ test "a key whose run panics isn't run again until that run's cleanups have ende
     },
   )
 
-  expect Runs.entries() == [
+  expect Diary.runs() == [
     ("a", :marked, 0),
     if is_retried { ("a", :marked_during_run, 2000) } else { ("a", :backoff_ended, 12_000) },
   ]
@@ -180,29 +141,16 @@ test "if a whole pool is stopped, another takes over its keys once the retry del
   sim.allow_panics(1)
   is_marked_again = each(false, true)
   Jobs.mark("a")
-  _ = tasks.all(serve_until_stopped, () => {
-    pause(100ms)
-    with_pool(1, _ => :done, () => if is_marked_again { Jobs.mark("a") })
-  })
+  _ = tasks.all(
+    () => until_stopped(500ms, () => serve(Jobs, 1, run => hold_resource(run, 2s))),
+    () => {
+      pause(100ms)
+      with_pool(1, _ => :done, () => if is_marked_again { Jobs.mark("a") })
+    },
+  )
 
-  expect Runs.entries()
+  expect Diary.runs()
     == [("a", if is_marked_again { :marked_during_run } else { :delay_ended }, 10_500)]
-}
-
-// Serves the queue until a panic beside the pool stops it, half a second into a run.
-fn serve_until_stopped() {
-  tasks.isolated(() => {
-    _ = tasks.all(
-      () => serve(Jobs, 1, run => {
-        _resource = SlowToRelease {}
-        take_a_second(run)
-      }),
-      () => {
-        pause(500ms)
-        panic("a bug beside the pool")
-      },
-    )
-  }) catch _ {}
 }
 
 test "a queue settles once only parked keys are left" {
@@ -253,7 +201,7 @@ test "a pool that's asleep wakes when a failed key's wait ends, by its time, an 
     )
   }
 
-  expect Runs.entries() == [
+  expect Diary.runs() == [
     ("a", :marked, 0),
     ("a", :backoff_ended, 2000),
     ("a", :event(:network), 3000),
@@ -273,7 +221,7 @@ test "a run that's canceled, or whose pool is stopped, leaves its key's failures
   pause(1s)
   third_run = each("done", "failed", "panic", "stopped pool")
   if third_run == "stopped pool" {
-    serve_until_stopped()
+    until_stopped(3500ms, () => serve(Jobs, 1, run => hold_resource(run, 2s)))
     expect Jobs.explain("a") is :running(_)
     pause(10s)
   } else {
@@ -313,7 +261,7 @@ test "work that marks its own key and panics waits for the longer of the two del
     },
   )
 
-  expect Runs.entries().map(entry => entry.2 * 1ms) == [0s, 10s, 20s, 30s, 40s, 56s, 88s]
+  expect Diary.runs().map(entry => entry.2 * 1ms) == [0s, 10s, 20s, 30s, 40s, 56s, 88s]
 }
 
 test "a run that a limit stops has failed, and its delay can be more than the longest wait" {
@@ -351,7 +299,7 @@ test "a wait to settle returns as soon as a failing key is forgotten" {
     },
   )
 
-  expect Runs.entries().map(entry => entry.2 * 1ms) == [0s, 1s, 3s]
+  expect Diary.runs().map(entry => entry.2 * 1ms) == [0s, 1s, 3s]
 }
 
 test "work that forgets its own key and then panics isn't run again" {
@@ -369,7 +317,7 @@ test "work that forgets its own key and then panics isn't run again" {
     },
   )
 
-  expect Runs.entries() == [("a", :marked, 0)]
+  expect Diary.runs() == [("a", :marked, 0)]
 }
 
 test "a forgotten key whose run is canceled is only left for the next pool if it's marked again" {
@@ -384,7 +332,7 @@ test "a forgotten key whose run is canceled is only left for the next pool if it
 
   expect (Jobs.explain("a") == :idle) == not is_marked_again
   with_pool(1, _ => :done, () => {})
-  expect Runs.entries() == if is_marked_again { [("a", :marked_during_run, 100)] } else { [] }
+  expect Diary.runs() == if is_marked_again { [("a", :marked_during_run, 100)] } else { [] }
 }
 
 test "a forgotten run goes on, and both a new mark and a wait to settle wait for its end" {
@@ -410,7 +358,7 @@ test "a forgotten run goes on, and both a new mark and a wait to settle wait for
     },
   )
 
-  expect Runs.entries()[1..] == if is_marked_again { [("a", :marked_during_run, 1000)] } else { [] }
+  expect Diary.runs()[1..] == if is_marked_again { [("a", :marked_during_run, 1000)] } else { [] }
 }
 
 test "a closed queue still forgets a key" {

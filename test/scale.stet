@@ -4,6 +4,7 @@ import cores
 import tasks
 import ../pool
 import ../workqueue { Outcome, Queue, Run }
+import ./stopping { stop_after }
 
 const key_count = 1_000_000
 
@@ -300,18 +301,13 @@ fn forget_in_shared_queue() {
 
 fn stop_pool_of(workers: pool.WorkerCount) {
   for key in 0..workers { Jobs.mark(key) }
-  tasks.isolated(() => {
-    _ = tasks.all(
-      () => pool.serve(Jobs, workers, _ => {
-        _ = tasks.sleep(1h)
-        :done
-      }),
-      () => {
-        while Jobs.explain(workers - 1) is not :running(_) and tasks.sleep(1ms) is :woke {}
-        panic("a bug beside the pool")
-      },
-    )
-  }) catch _ {}
+  stop_after(
+    () => while Jobs.explain(workers - 1) is not :running(_) and tasks.sleep(1ms) is :woke {},
+    () => pool.serve(Jobs, workers, _ => {
+      _ = tasks.sleep(1h)
+      :done
+    }),
+  )
 }
 
 // Nobody is there to notice the stop, so the queue still has all of those runs.

@@ -5,6 +5,7 @@ import cores
 import tasks
 import ../pool
 import ../workqueue { Outcome }
+import ./stopping { stop_after }
 
 type Event = disk | network
 type Cause = panic_beside_pool | panic_during_cleanup | cpu_limit
@@ -44,20 +45,18 @@ fn wait_for_first_run() {
   while Key.most_holders() == 0 and tasks.sleep(100us) is :woke {}
 }
 
-fn stop_during_run(cause: Cause) {
+// A limit on CPU time has to stop the pool before the panic can, so that wait never returns.
+fn wait_to_stop(cause: Cause) {
   wait_for_first_run()
-  if cause is not :cpu_limit { panic("a bug beside the pool") }
-  loop { _ = Clock.monotonic() }
+  while cause is :cpu_limit { _ = Clock.monotonic() }
 }
 
 fn doomed_pool(cause: Cause) {
-  limits = tasks.Limits { cpu: if cause is :cpu_limit { :total(100ms) } else { :unset } }
-  tasks.isolated(limits: limits, () => {
-    _ = tasks.all(
-      () => pool.serve(Jobs, 1, _ => work_until_stopped(cause)),
-      () => stop_during_run(cause),
-    )
-  }) catch _ {}
+  stop_after(
+    () => wait_to_stop(cause),
+    () => pool.serve(Jobs, 1, _ => work_until_stopped(cause)),
+    tasks.Limits { cpu: if cause is :cpu_limit { :total(100ms) } else { :unset } },
+  )
 }
 
 // Nothing else calls the queue once this is waiting, so a lost wake would leave it waiting.

@@ -5,7 +5,9 @@ import runtime
 import sim
 import tasks
 import ../pool
+import ../test/stopping { stop_after }
 import ../workqueue { Outcome, Queue, Run }
+import ./pool/helpers { pause }
 
 // The room for a few keys is far less than a crowd would leave behind in any one table.
 const crowd = 3000
@@ -164,22 +166,17 @@ shared port Jobs = pool.SharedQueue<Int, Int>
 
 type PoolEnd = answers | canceled | stopped
 
-fn pause(time: Duration) { _ = tasks.sleep(time) }
+fn serve_crowd(run_time: Duration) {
+  pool.serve(Jobs, crowd, _ => {
+    pause(run_time)
+    :later(1s)
+  })
+}
 
 // Holds a whole crowd at once, until about 1 s.
-fn serve_crowd(end: PoolEnd) {
-  tasks.isolated(() => {
-    _ = tasks.race(
-      () => pool.serve(Jobs, crowd, _ => {
-        pause(if end is :answers { 500ms } else { 1h })
-        :later(1s)
-      }),
-      () => {
-        pause(1s)
-        if end is :stopped { panic("a bug beside the pool") }
-      },
-    )
-  }) catch _ {}
+fn hold_crowd(end: PoolEnd) {
+  if end is :stopped { return stop_after(() => pause(1s), () => serve_crowd(1h)) }
+  _ = tasks.race(() => serve_crowd(if end is :answers { 500ms } else { 1h }), () => pause(1s))
 }
 
 test "a pool's queue's memory follows what it holds, however a crowd of runs ended" {
@@ -189,7 +186,7 @@ test "a pool's queue's memory follows what it holds, however a crowd of runs end
   measured(at_first => {
     with Jobs = pool.new<Int, Int>() {
       for key in 0..crowd { Jobs.mark(key) }
-      serve_crowd(end)
+      hold_crowd(end)
       expect Jobs.explain(0) is not :idle
       pause(time_after)
       expect Jobs.explain(0) is not :idle

@@ -4,6 +4,7 @@ import cores
 import sim
 import tasks
 import ../pool
+import ../test/stopping { stop_after }
 import ../workqueue { Backoff, Outcome, Run }
 
 type Name = a | b | c
@@ -134,15 +135,9 @@ test "every change is applied, in any order of cores" {
 fn briefly(work: concurrent fn()) {
   if Sim.below(3) == 0 {
     _ = tasks.within(Sim.below(6) * 1ms, work)
-    return
+  } else {
+    stop_after(() => for _ in 0..3 { dawdle() }, work)
   }
-
-  tasks.isolated(() => {
-    _ = tasks.all(work, () => {
-      for _ in 0..3 { dawdle() }
-      panic("a bug beside the pool")
-    })
-  }) catch _ {}
 }
 
 fn serve_or_wait() {

@@ -3,69 +3,13 @@
 import sim
 import tasks
 import ../pool
-import ../workqueue { Outcome, Run }
-
-type Event = disk | network
-type Job = Run<Text, Event>
-
-shared port Jobs = pool.SharedQueue<Text, Event>
-shared port Runs = Diary { note, entries, elapsed }
-
-// The keys that `reconcile` was given, and the milliseconds since the test began.
-type Diary { began: MonotonicTime, runs: List<(Text, Int)> = [] }
-
-fn Diary.elapsed(self) -> Duration { Clock.monotonic() - @began }
-
-fn Diary.note(edit self, key: Str) { @runs.push((key, @elapsed().ms())) }
-
-fn Diary.entries(self) -> List<(Text, Int)> { @runs }
-
-with Jobs = pool.new<Text, Event>(retry_after_panic: 3s), Runs = Diary { began: Clock.monotonic() }
-
-fn pause(time: Duration) { _ = tasks.sleep(time) }
-
-fn pause_until(time: Duration) { pause(time - Runs.elapsed()) }
-
-fn never_answer(_run: Job) -> Outcome<Event> {
-  pause(1h)
-  :done
+import ../workqueue { Outcome }
+import ./pool/helpers {
+  Diary, Entries, Event, Job, Jobs, beside_doomed_pool, doomed_pool, hold_resource, never_answer,
+  pause, pause_until, reconcile, serve_for, serve_for_a_minute, until_stopped, yield_a_few_turns,
 }
 
-fn until_stopped(stopped_at: Duration, work: concurrent fn()) {
-  sim.set_max_delay(0ms)
-  sim.allow_panics(2)
-  tasks.isolated(() => {
-    _ = tasks.all(work, () => {
-      pause_until(stopped_at)
-      panic("a bug beside the work")
-    })
-  }) catch _ {}
-}
-
-// Starts a run of each key, and is stopped before any of them has answered.
-fn doomed_pool(keys: [Str], stopped_at: Duration, work: concurrent fn(Job) -> Outcome<Event>) {
-  for key in keys { Jobs.mark(key) }
-  until_stopped(stopped_at, () => pool.serve(Jobs, keys.size, work))
-}
-
-// Runs the script from 100 ms on, beside a pool that holds "a" and is stopped at 1 s.
-fn beside_doomed_pool(script: concurrent fn()) {
-  _ = tasks.all(
-    () => doomed_pool(["a"], stopped_at: 1s, never_answer),
-    () => {
-      pause(100ms)
-      script()
-    },
-  )
-}
-
-fn reconcile(run: Job) -> Outcome<Event> {
-  Runs.note(run.key)
-  if run.key == "slow" { pause(20s) }
-  if run.key == "delayed" and run.reason is :marked { :later(2s) } else { :done }
-}
-
-fn serve_for_a_minute() { _ = tasks.within(1m, () => pool.serve(Jobs, 2, reconcile)) }
+with Jobs = pool.new<Text, Event>(retry_after_panic: 3s), Diary = Entries.new()
 
 test "a live worker keeps its key when another pool is stopped" {
   beside_doomed_pool(() => {
@@ -73,7 +17,7 @@ test "a live worker keeps its key when another pool is stopped" {
     serve_for_a_minute()
   })
 
-  expect Runs.entries() == [("slow", 100), ("a", 4000)]
+  expect Diary.timeline() == [("slow", 100), ("a", 4000)]
   expect Jobs.explain_all().is_empty()
 }
 
@@ -86,7 +30,7 @@ test "a delay that ends sooner or later than a stopped run is kept to" {
     })
   })
 
-  expect Runs.entries().sorted()
+  expect Diary.timeline().sorted()
     == [("a", 4000), ("delayed", marked_at), ("delayed", marked_at + 2000)]
 }
 
@@ -101,7 +45,7 @@ test "the keys of pools that are stopped in turn each come back after the retry 
     )
   })
 
-  expect Runs.entries().sorted() == [("a", 4000), ("b", 5000), ("c", 5000)]
+  expect Diary.timeline().sorted() == [("a", 4000), ("b", 5000), ("c", 5000)]
 }
 
 // A stop wakes just one of the waiters, so each of them gets a turn at having waited the longest.
@@ -116,12 +60,12 @@ test "a queue isn't settled until a stopped run's key has run again" {
       () => {
         pause_until(waits_from)
         expect pool.wait_until_settled(Jobs, timeout: 30s)
-        expect Runs.elapsed() == 4s
+        expect Diary.elapsed() == 4s
       },
     )
   })
 
-  expect Runs.entries() == [("a", 4000)]
+  expect Diary.timeline() == [("a", 4000)]
 }
 
 test "a stop isn't missed because the waiter that it woke was stopped too" {
@@ -136,14 +80,14 @@ test "a stop isn't missed because the waiter that it woke was stopped too" {
     )
   }))
 
-  expect Runs.entries() == [("a", 4000)]
+  expect Diary.timeline() == [("a", 4000)]
 }
 
 // Cancels the work at that time, a few turns after whatever else happens then.
 fn until_canceled(canceled_at: Duration, work: concurrent fn()) {
   _ = tasks.race(work, () => {
     pause_until(canceled_at)
-    for _ in 0..Sim.below(6) { _ = tasks.yield_now() }
+    yield_a_few_turns()
   })
 }
 
@@ -172,14 +116,14 @@ test "a stop isn't missed because the pools that it woke were canceled" {
     )
   }))
 
-  expect Runs.entries().filter(entry => entry.0 == "a") == [("a", 4000)]
+  expect Diary.timeline().filter(entry => entry.0 == "a") == [("a", 4000)]
 }
 
 test "a closed queue isn't waited for once its last pool has been stopped" {
   beside_doomed_pool(() => {
     Jobs.close()
     expect not pool.wait_until_settled(Jobs, timeout: 30s)
-    expect Runs.elapsed() == 1s
+    expect Diary.elapsed() == 1s
   })
 }
 
@@ -220,7 +164,7 @@ test "runs, pools and waits that end as usual leave no wake behind" {
   for key in ["a", "b", "c"] { Jobs.mark(key) }
   tasks.isolated(serve_for_a_minute)
   expect tasks.isolated(() => pool.wait_until_settled(Jobs))
-  expect Runs.entries().size == 3
+  expect Diary.timeline().size == 3
   expect tasks.end_wake_count() == wakes
 }
 
@@ -233,28 +177,16 @@ test "a run that panics waits for the queue's own retry delay" {
     reconcile(run)
   }))
 
-  expect Runs.entries() == [("a", 3000)]
-}
-
-unique type SlowToRelease { time: Duration } cleanup release(time)
-
-fn release(time: Duration) {
-  pause(time)
-  Runs.note("released")
-}
-
-fn hold_resource(release_time: Duration) {
-  _resource = SlowToRelease { time: release_time }
-  pause(1h)
+  expect Diary.timeline() == [("a", 3000)]
 }
 
 type Owner = the_run | its_task | its_isolated_call
 
-fn hold_resource_in(owner: Owner, release_time: Duration) -> Outcome<Event> {
+fn hold_resource_in(owner: Owner, run: Job, release_time: Duration) -> Outcome<Event> {
   match owner {
-    :the_run => hold_resource(release_time)
-    :its_task => _ = tasks.all(() => pause(1h), () => hold_resource(release_time))
-    :its_isolated_call => tasks.isolated(() => hold_resource(release_time)) catch _ {}
+    :the_run => _ = hold_resource(run, release_time)
+    :its_task => _ = tasks.all(() => pause(1h), () => hold_resource(run, release_time))
+    :its_isolated_call => _ = tasks.isolated(() => hold_resource(run, release_time)) catch _ {}
   }
 
   :done
@@ -266,7 +198,7 @@ test "a stopped run keeps its key until its cleanups have ended, however short t
   is_marked_again = each(false, true)
   with Jobs = pool.new<Text, Event>(retry_after_panic: retry_ms * 1ms) {
     _ = tasks.all(
-      () => doomed_pool(["a"], 1s, _ => hold_resource_in(owner, 500ms)),
+      () => doomed_pool(["a"], 1s, run => hold_resource_in(owner, run, 500ms)),
       () => {
         pause(100ms)
         _ = tasks.all(serve_for_a_minute, () => {
@@ -278,12 +210,12 @@ test "a stopped run keeps its key until its cleanups have ended, however short t
     )
   }
 
-  expect Runs.entries() == [("released", 1500), ("a", 1000 + max(500, retry_ms))]
+  expect Diary.timeline() == [("a released", 1500), ("a", 1000 + max(500, retry_ms))]
 }
 
 test "a slow cleanup holds up only its own key, and the queue isn't settled until it has ended" {
   _ = tasks.all(
-    () => doomed_pool(["a"], 1s, _ => hold_resource_in(:the_run, 4500ms)),
+    () => doomed_pool(["a"], 1s, run => hold_resource(run, 4500ms)),
     () => {
       pause(100ms)
       doomed_pool(["b"], 2s, never_answer)
@@ -295,11 +227,11 @@ test "a slow cleanup holds up only its own key, and the queue isn't settled unti
     () => {
       pause(150ms)
       expect pool.wait_until_settled(Jobs, timeout: 30s)
-      expect Runs.elapsed() == 5500ms
+      expect Diary.elapsed() == 5500ms
     },
   )
 
-  expect Runs.entries() == [("b", 5000), ("released", 5500), ("a", 5500)]
+  expect Diary.timeline() == [("b", 5000), ("a released", 5500), ("a", 5500)]
 }
 
 type Bystander = idle_pool | busy_pool | waiter
@@ -317,7 +249,7 @@ fn stand_by(bystander: Bystander, n: Int) {
 fn leave_at(time: Duration, exit: Exit, work: concurrent fn()) {
   match exit {
     :canceled => until_canceled(time, work)
-    :past_deadline => _ = tasks.within(time - Runs.elapsed(), work)
+    :past_deadline => _ = tasks.within(time - Diary.elapsed(), work)
     :stopped => until_stopped(time, work)
   }
 }
@@ -335,11 +267,7 @@ test "a live pool gets a stopped run's key on time, whoever else was waiting and
     simulate(only: [], () => {
       _ = tasks.all(
         () => doomed_pool(["a"], 1s, run => {
-          if release_time == 0s {
-            never_answer(run)
-          } else {
-            hold_resource_in(:the_run, release_time)
-          }
+          if release_time == 0s { never_answer(run) } else { hold_resource(run, release_time) }
         }),
         () => {
           pause_until(free_at - 200ms)
@@ -353,7 +281,7 @@ test "a live pool gets a stopped run's key on time, whoever else was waiting and
     })
   }
 
-  expect Runs.entries().first_where(entry => entry.0 == "a") == ("a", free_at.ms())
+  expect Diary.timeline().first_where(entry => entry.0 == "a") == ("a", free_at.ms())
 }
 
 // The pool is stopped at 1 s, and the retry delay would last until 4 s.
@@ -363,7 +291,7 @@ test "a stopped run's key that's forgotten has no retry delay, and only waits fo
   (is_marked_again, is_closed) = each((false, false), (true, false), (false, true))
   free_at = max(forgotten_at, 1s + release_time)
   _ = tasks.all(
-    () => doomed_pool(["a"], 1s, _ => hold_resource_in(:the_run, release_time)),
+    () => doomed_pool(["a"], 1s, run => hold_resource(run, release_time)),
     () => {
       pause(100ms)
       serve_for_a_minute()
@@ -374,13 +302,13 @@ test "a stopped run's key that's forgotten has no retry delay, and only waits fo
       Jobs.forget("a")
       if is_marked_again { Jobs.mark("a") }
       expect pool.wait_until_settled(Jobs, timeout: 30s)
-      expect Runs.elapsed() == free_at
+      expect Diary.elapsed() == free_at
       expect Jobs.explain("a") == :idle
     },
   )
 
-  expect Runs.entries()[0] == ("released", (1s + release_time).ms())
-  expect Runs.entries()[1..] == if is_marked_again { [("a", free_at.ms())] } else { [] }
+  expect Diary.timeline()[0] == ("a released", (1s + release_time).ms())
+  expect Diary.timeline()[1..] == if is_marked_again { [("a", free_at.ms())] } else { [] }
 }
 
 test "a wait to settle that's already waiting for a stopped run returns when its key is forgotten" {
@@ -388,7 +316,7 @@ test "a wait to settle that's already waiting for a stopped run returns when its
     _ = tasks.all(
       () => {
         expect pool.wait_until_settled(Jobs, timeout: 30s)
-        expect Runs.elapsed() == 2s
+        expect Diary.elapsed() == 2s
       },
       () => {
         pause_until(2s)
@@ -405,7 +333,7 @@ test "forgetting one of a stopped pool's keys leaves the others' retry delays al
   Jobs.forget("b")
   expect Jobs.explain_all().map(entry => entry.0) == ["a", "c"]
   serve_for_a_minute()
-  expect Runs.entries().sorted() == [("a", 4000), ("c", 4000)]
+  expect Diary.timeline().sorted() == [("a", 4000), ("c", 4000)]
 }
 
 test "a forgotten key's old retry delay doesn't cut short its next one" {
@@ -414,11 +342,12 @@ test "a forgotten key's old retry delay doesn't cut short its next one" {
   Jobs.forget("a")
   doomed_pool(["a"], stopped_at: 2s, never_answer)
   serve_for_a_minute()
-  expect Runs.entries() == [("a", 5000)]
+  expect Diary.timeline() == [("a", 5000)]
 }
 
 test "retry now frees a stopped pool's key, with its failures, and a mark doesn't" {
   sim.set_max_delay(0ms)
+  sim.allow_panics(1)
   with Jobs = pool.new<Text, Event>(retry_after_panic: forever) {
     Jobs.mark("a")
     _ = tasks.all(
@@ -431,11 +360,11 @@ test "retry now frees a stopped pool's key, with its failures, and a mark doesn'
       })),
       () => {
         pause_until(1500ms)
-        _ = tasks.within(1m, () => pool.serve(Jobs, 2, run => {
+        serve_for(1m, run => {
           expect run.failure_count == 1 and run.reason == :marked_during_run
           expect "{Jobs.explain("a")}" == `running for 0s; 1 failure, most recently "timeout"`
           reconcile(run)
-        }))
+        })
       },
       () => {
         pause_until(1s)
@@ -449,7 +378,7 @@ test "retry now frees a stopped pool's key, with its failures, and a mark doesn'
       },
     )
 
-    expect Runs.entries() == [("a", 4000)] and Jobs.explain("a") == :idle
+    expect Diary.timeline() == [("a", 4000)] and Jobs.explain("a") == :idle
   }
 }
 
@@ -458,7 +387,7 @@ test "a stopped pool's key that's retried now still waits for its cleanup" {
     each((true, 700ms, 4s), (true, 2s, 4s), (true, 6s, 6s), (false, 700ms, 11s), (false, 6s, 11s))
   with Jobs = pool.new<Text, Event>() {
     _ = tasks.all(
-      () => doomed_pool(["a"], 1s, _ => hold_resource_in(:the_run, 3s)),
+      () => doomed_pool(["a"], 1s, run => hold_resource(run, 3s)),
       () => {
         pause_until(500ms)
         serve_for_a_minute()
@@ -470,7 +399,7 @@ test "a stopped pool's key that's retried now still waits for its cleanup" {
     )
   }
 
-  expect Runs.entries() == [("released", 4000), ("a", run_at.ms())]
+  expect Diary.timeline() == [("a released", 4000), ("a", run_at.ms())]
 }
 
 type Call = nothing | mark | retry_now | forget
@@ -496,7 +425,7 @@ test "a stopped run's key runs as soon as it's wanted and free, whatever calls i
   with Jobs = pool.new<Text, Event>(retry_after_panic: retry_delay) {
     _ = tasks.all(
       () => doomed_pool(["a", "b"], 1s, run => {
-        if run.key == "a" { hold_resource_in(:the_run, release_time) } else { never_answer(run) }
+        if run.key == "a" { hold_resource(run, release_time) } else { never_answer(run) }
       }),
       () => {
         pause(100ms)
@@ -519,7 +448,7 @@ test "a stopped run's key runs as soon as it's wanted and free, whatever calls i
 }
 
 fn first_run(key: Str) -> Duration? {
-  (try Runs.entries().first_where(entry => entry.0 == key)).1 * 1ms
+  (try Diary.timeline().first_where(entry => entry.0 == key)).1 * 1ms
 }
 
 // The runtime runs a stopped pool's cleanups one at a time, and only says that a run is over when
@@ -533,9 +462,7 @@ test "a stopped pool's keys wait for their own cleanups, and at most for all of 
     _ = tasks.all(
       () => doomed_pool(["a", "b", "c"], 1s, run => {
         time = release_times[keys.find(run.key) else panic("it's one of the keys")]
-        if time == 0s { return never_answer(run) }
-        _resource = NamedResource { key: run.key, time }
-        never_answer(run)
+        if time == 0s { never_answer(run) } else { hold_resource(run, time) }
       }),
       () => {
         pause_until(500ms)
@@ -563,12 +490,5 @@ test "a stopped pool's keys wait for their own cleanups, and at most for all of 
   }
 
   // The times add up, so README.md can't promise any less.
-  expect Runs.entries().last()?.1 == all_released_at.ms()
-}
-
-unique type NamedResource { key: Text, time: Duration } cleanup release_named(key, time)
-
-fn release_named(key: Str, time: Duration) {
-  pause(time)
-  Runs.note("{key} released")
+  expect Diary.timeline().last()?.1 == all_released_at.ms()
 }

@@ -2,44 +2,20 @@
 import sim
 import tasks
 import ../pool
-import ../workqueue { Outcome, Run }
+import ../workqueue { Outcome }
+import ./pool/helpers {
+  Diary, Entries, Event, Job, Jobs, SlowToRelease, pause, pause_until, serve_for, take_a_second,
+  until_stopped, yield_a_few_turns,
+}
 
-type Event = disk | network
-type Job = Run<Text, Event>
-
-shared port Jobs = pool.SharedQueue<Text, Event>
-shared port Waits = Diary { note, entries, elapsed }
-
-// What each wait returned, and the milliseconds since the test began.
-type Diary { began: MonotonicTime, waits: List<(Bool, Int)> = [] }
-
-fn Diary.elapsed(self) -> Duration { Clock.monotonic() - @began }
-
-fn Diary.note(edit self, result: Bool) { @waits.push((result, @elapsed().ms())) }
-
-fn Diary.entries(self) -> List<(Bool, Int)> { @waits }
-
-with Jobs = pool.new<Text, Event>(), Waits = Diary { began: Clock.monotonic() }
-
-fn pause(time: Duration) { _ = tasks.sleep(time) }
-
-fn pause_until(time: Duration) { pause(time - Waits.elapsed()) }
+with Jobs = pool.new<Text, Event>(), Diary = Entries.new()
 
 fn wait_from(time: Duration, limit: Duration) {
   pause_until(time)
-  Waits.note(pool.wait_until_settled(Jobs, limit))
-}
-
-fn serve_for(time: Duration, work: concurrent fn(Job) -> Outcome<Event>) {
-  _ = tasks.within(time, () => pool.serve(Jobs, 2, work))
+  Diary.note_wait(pool.wait_until_settled(Jobs, limit))
 }
 
 fn always_fail(_run: Job) -> Outcome<Event> { :failed("timeout", []) }
-
-fn take_a_second(_run: Job) -> Outcome<Event> {
-  pause(1s)
-  :done
-}
 
 test "two waits both see a settling, though the first to return marks a key" {
   sim.set_max_delay(0ms)
@@ -48,7 +24,7 @@ test "two waits both see a settling, though the first to return marks a key" {
     () => serve_for(5s, always_fail),
     () => tasks.each_index(2, n => {
       wait_from((n + 1) * 100ms, limit: 3s)
-      if Waits.entries().size == 1 { Jobs.mark("b") }
+      if Diary.waits().size == 1 { Jobs.mark("b") }
     }),
     () => {
       pause_until(500ms)
@@ -56,7 +32,7 @@ test "two waits both see a settling, though the first to return marks a key" {
     },
   )
 
-  expect Waits.entries() == [(true, 500), (true, 500)]
+  expect Diary.waits() == [(true, 500), (true, 500)]
 }
 
 test "a settling between two calls in a row counts for the waits before it, and not a later one" {
@@ -69,11 +45,11 @@ test "a settling between two calls in a row counts for the waits before it, and 
       pause_until(500ms)
       Jobs.forget("a")
       Jobs.mark("b")
-      Waits.note(pool.wait_until_settled(Jobs, 3s))
+      Diary.note_wait(pool.wait_until_settled(Jobs, 3s))
     },
   )
 
-  expect Waits.entries() == [(true, 500), (true, 500), (false, 3500)]
+  expect Diary.waits() == [(true, 500), (true, 500), (false, 3500)]
 }
 
 test "a caller that waits and marks in a loop doesn't keep another waiting" {
@@ -88,7 +64,7 @@ test "a caller that waits and marks in a loop doesn't keep another waiting" {
     () => wait_from(500ms, limit: 10s),
   )
 
-  expect Waits.entries() == [(true, 1000)]
+  expect Diary.waits() == [(true, 1000)]
 }
 
 test "the queue doesn't settle between a run and a key that it marked" {
@@ -103,7 +79,7 @@ test "the queue doesn't settle between a run and a key that it marked" {
     () => wait_from(500ms, limit: 10s),
   )
 
-  expect Waits.entries() == [(true, 2000)]
+  expect Diary.waits() == [(true, 2000)]
 }
 
 type Way =
@@ -117,8 +93,6 @@ type Way =
   | forgotten_run_cleans_up
   | forgotten_after_stop
 
-unique type SlowToRelease {} cleanup pause_until(1s)
-
 // Key "b" never gets done, so the queue stays busy once that's in line.
 fn work_until(time: Duration, run: Job, outcome: Outcome<Event>) -> Outcome<Event> {
   if run.key == "b" { return :later(1h) }
@@ -126,19 +100,12 @@ fn work_until(time: Duration, run: Job, outcome: Outcome<Event>) -> Outcome<Even
   outcome
 }
 
-fn serve_until_stopped(time: Duration, has_cleanup: Bool) {
-  tasks.isolated(() => {
-    _ = tasks.all(
-      () => serve_for(5s, run => {
-        _resource: SlowToRelease? = if has_cleanup { SlowToRelease {} } else { none }
-        work_until(1h, run, :done)
-      }),
-      () => {
-        pause_until(time)
-        panic("a bug beside the pool")
-      },
-    )
-  }) catch _ {}
+// Holds "a" until the pool is stopped. If the run has a cleanup, that lasts until 1 s.
+fn hold_until_stopped(time: Duration, has_cleanup: Bool) {
+  until_stopped(time, () => serve_for(5s, run => {
+    _resource: SlowToRelease? = if has_cleanup { SlowToRelease(run.key, 1s - time) } else { none }
+    work_until(1h, run, :done)
+  }))
 }
 
 fn forget_at(time: Duration, beside: concurrent fn()) {
@@ -158,11 +125,10 @@ fn get_rid_of_key(way: Way) {
     :forgotten_run_fails =>
       forget_at(200ms, () => serve_for(5s, run => work_until(1s, run, :failed("timeout", []))))
     :forgotten_run_is_canceled =>
-      forget_at(200ms, () => serve_for(1s - Waits.elapsed(), run => work_until(1h, run, :done)))
-    :forgotten_run_is_stopped => forget_at(200ms, () => serve_until_stopped(1s, has_cleanup: false))
-    :forgotten_run_cleans_up =>
-      forget_at(200ms, () => serve_until_stopped(500ms, has_cleanup: true))
-    :forgotten_after_stop => forget_at(1s, () => serve_until_stopped(500ms, has_cleanup: false))
+      forget_at(200ms, () => serve_for(1s - Diary.elapsed(), run => work_until(1h, run, :done)))
+    :forgotten_run_is_stopped => forget_at(200ms, () => hold_until_stopped(1s, has_cleanup: false))
+    :forgotten_run_cleans_up => forget_at(200ms, () => hold_until_stopped(500ms, has_cleanup: true))
+    :forgotten_after_stop => forget_at(1s, () => hold_until_stopped(500ms, has_cleanup: false))
   }
 }
 
@@ -172,7 +138,7 @@ type Call = mark | retry_now | report
 // had settled. No other task runs between the call and the explanation.
 fn add_work(call: Call) -> Bool {
   pause_until(1s)
-  for _ in 0..Sim.below(6) { _ = tasks.yield_now() }
+  yield_a_few_turns()
   match call {
     :mark => Jobs.mark("b")
     :retry_now => Jobs.retry_now("b")
@@ -199,7 +165,7 @@ test "a wait is true just if the queue settled during it, however it did and wha
           () => tasks.race(() => add_work(call), () => wait_from(100ms, limit: 3s)),
         )
 
-        expect Waits.entries().sorted()
+        expect Diary.waits().sorted()
           == if has_settled {
             [(true, 1000), (true, 1000), (true, 1000)]
           } else {
