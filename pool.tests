@@ -1,6 +1,7 @@
+// Serving, closing, canceling and failing. The pool's other tests are in tests/pool/.
 import sim
 import ./tests/pool/helpers {
-  Diary, Entries, Event, Jobs, SlowToRelease, hold_resource, pause, take_a_second, until_stopped,
+  Diary, Entries, Event, Jobs, SlowToRelease, pause, reconcile, serve_for_a_minute, take_a_second,
   with_pool,
 }
 import ./workqueue { BackingOff, Failures }
@@ -94,6 +95,18 @@ test "a run that's cut short by a cancel is left for the next pool" {
   expect Jobs.explain("a") is :ready(_)
 }
 
+// Each wake that's left behind takes memory until its unit of work ends, and then makes the queue
+// look through all of its holders.
+test "runs, pools and waits that end as usual leave no wake behind"
+    with Jobs = new<Text, Event>(retry_after_panic: 3s) {
+  wakes = tasks.end_wake_count()
+  for key in ["a", "b", "c"] { Jobs.mark(key) }
+  tasks.isolated(serve_for_a_minute)
+  expect tasks.isolated(() => wait_until_settled(Jobs))
+  expect Diary.timeline().size == 3
+  expect tasks.end_wake_count() == wakes
+}
+
 test "a run that panics is tried again later, and the other keys go on" {
   sim.allow_panics(1)
   with_pool(
@@ -110,6 +123,19 @@ test "a run that panics is tried again later, and the other keys go on" {
 
   expect Diary.runs()
     == [("bad", :marked, 0), ("good", :marked, 1000), ("bad", :backoff_ended, 10_000)]
+}
+
+test "a run that panics waits for the queue's own retry delay"
+    with Jobs = new<Text, Event>(retry_after_panic: 3s) {
+  sim.set_max_delay(0ms)
+  sim.allow_panics(1)
+  Jobs.mark("a")
+  _ = tasks.within(1m, () => serve(Jobs, 1, run => {
+    if run.reason is :marked { panic("a bug") }
+    reconcile(run)
+  }))
+
+  expect Diary.timeline() == [("a", 3000)]
 }
 
 test "a key whose run panics isn't run again until that run's cleanups have ended" {
@@ -136,54 +162,6 @@ test "a key whose run panics isn't run again until that run's cleanups have ende
   ]
 }
 
-test "if a whole pool is stopped, another takes over its keys once the retry delay has passed" {
-  sim.set_max_delay(0ms)
-  sim.allow_panics(1)
-  is_marked_again = each(false, true)
-  Jobs.mark("a")
-  _ = tasks.all(
-    () => until_stopped(500ms, () => serve(Jobs, 1, run => hold_resource(run, 2s))),
-    () => {
-      pause(100ms)
-      with_pool(1, _ => :done, () => if is_marked_again { Jobs.mark("a") })
-    },
-  )
-
-  expect Diary.runs()
-    == [("a", if is_marked_again { :marked_during_run } else { :delay_ended }, 10_500)]
-}
-
-test "a queue settles once only parked keys are left" {
-  with_pool(
-    2,
-    run => {
-      pause(1s)
-      if run.reason is :marked { :later(5s) } else { :park([:disk]) }
-    },
-    () => {
-      expect wait_until_settled(Jobs)
-      began = Clock.monotonic()
-      Jobs.mark("a")
-      expect not wait_until_settled(Jobs, timeout: 3s)
-      expect wait_until_settled(Jobs)
-      expect Clock.monotonic() - began == 7s
-      expect Jobs.explain("a") is :parked(_)
-    },
-  )
-}
-
-test "a closed queue is only waited for until its last run ends" {
-  keys = each(["a"].list(), ["a", "b"].list())
-  with_pool(1, take_a_second, () => {
-    began = Clock.monotonic()
-    for key in keys { Jobs.mark(key) }
-    pause(100ms)
-    Jobs.close()
-    expect wait_until_settled(Jobs) == (keys.size == 1)
-    expect Clock.monotonic() - began == 1s
-  })
-}
-
 test "a pool that's asleep wakes when a failed key's wait ends, by its time, an event or a retry" {
   with Jobs = new<Text, Event>(backoff: Backoff(first: 2s, longest: 5s)) {
     with_pool(
@@ -208,41 +186,6 @@ test "a pool that's asleep wakes when a failed key's wait ends, by its time, an 
     ("a", :marked, 4000),
     ("a", :backoff_ended, 9000),
   ]
-}
-
-test "a run that's canceled, or whose pool is stopped, leaves its key's failures as they were" {
-  sim.set_max_delay(0ms)
-  sim.allow_panics(1)
-  Jobs.mark("a")
-  _ = tasks.within(2s, () => serve(Jobs, 1, run => {
-    :failed(if run.failure_count == 0 { "refused" } else { "timeout" }, [])
-  }))
-
-  pause(1s)
-  third_run = each("done", "failed", "panic", "stopped pool")
-  if third_run == "stopped pool" {
-    until_stopped(3500ms, () => serve(Jobs, 1, run => hold_resource(run, 2s)))
-    expect Jobs.explain("a") is :running(_)
-    pause(10s)
-  } else {
-    _ = tasks.within(100ms, () => serve(Jobs, 1, _ => {
-      pause(1s)
-      if third_run == "panic" { panic("a bug") }
-      if third_run == "done" { :done } else { :failed("canceled", []) }
-    }))
-  }
-
-  :ready(ready) = Jobs.explain("a") else panic("the key should be ready")
-  expect ready.reason == :delay_ended
-  expect ready.failures == Failures { count: 2, message: "timeout" }
-
-  serve(Jobs, 1, run => {
-    Jobs.close()
-    :failed("told of {run.failure_count}", [])
-  })
-
-  failures = Failures { count: 3, message: "told of 2" }
-  expect Jobs.explain("a") == :backing_off(BackingOff { left: 4s, failures, kinds: [] })
 }
 
 test "work that marks its own key and panics waits for the longer of the two delays" {
@@ -277,95 +220,4 @@ test "a run that a limit stops has failed, and its delay can be more than the lo
     failures = Failures { count: 1, message: "the work ran out of memory" }
     expect Jobs.explain("a") == :backing_off(BackingOff { left: 10s, failures, kinds: [] })
   }
-}
-
-test "a wait to settle returns as soon as a failing key is forgotten" {
-  with_pool(
-    1,
-    _ => :failed("timeout", []),
-    () => {
-      began = Clock.monotonic()
-      Jobs.mark("a")
-      _ = tasks.all(
-        () => {
-          expect wait_until_settled(Jobs, timeout: 60s)
-          expect Clock.monotonic() - began == 5s
-        },
-        () => {
-          pause(5s)
-          Jobs.forget("a")
-        },
-      )
-    },
-  )
-
-  expect Diary.runs().map(entry => entry.2 * 1ms) == [0s, 1s, 3s]
-}
-
-test "work that forgets its own key and then panics isn't run again" {
-  sim.allow_panics(1)
-  with_pool(
-    2,
-    run => {
-      Jobs.forget(run.key)
-      panic("a bug")
-    },
-    () => {
-      Jobs.mark("a")
-      expect wait_until_settled(Jobs, timeout: 1ms)
-      expect Jobs.explain("a") == :idle
-    },
-  )
-
-  expect Diary.runs() == [("a", :marked, 0)]
-}
-
-test "a forgotten key whose run is canceled is only left for the next pool if it's marked again" {
-  sim.set_max_delay(0ms)
-  is_marked_again = each(false, true)
-  Jobs.mark("a")
-  _ = tasks.within(100ms, () => serve(Jobs, 2, run => {
-    Jobs.forget(run.key)
-    if is_marked_again { Jobs.mark(run.key) }
-    take_a_second(run)
-  }))
-
-  expect (Jobs.explain("a") == :idle) == not is_marked_again
-  with_pool(1, _ => :done, () => {})
-  expect Diary.runs() == if is_marked_again { [("a", :marked_during_run, 100)] } else { [] }
-}
-
-test "a forgotten run goes on, and both a new mark and a wait to settle wait for its end" {
-  sim.allow_panics(1)
-  (is_marked_again, panics) = (each(false, true), each(false, true))
-  with_pool(
-    2,
-    run => {
-      expect run.failure_count == 0
-      if run.reason is not :marked { return :done }
-      pause(1s)
-      if panics { panic("a bug") }
-      :failed("timeout", [])
-    },
-    () => {
-      began = Clock.monotonic()
-      Jobs.mark("a")
-      pause(100ms)
-      Jobs.forget("a")
-      if is_marked_again { Jobs.mark("a") }
-      expect wait_until_settled(Jobs)
-      expect Clock.monotonic() - began == 1s
-    },
-  )
-
-  expect Diary.runs()[1..] == if is_marked_again { [("a", :marked_during_run, 1000)] } else { [] }
-}
-
-test "a closed queue still forgets a key" {
-  Jobs.mark("a")
-  Jobs.close()
-  expect not wait_until_settled(Jobs)
-  Jobs.forget("a")
-  expect wait_until_settled(Jobs)
-  expect Jobs.explain_all().is_empty()
 }

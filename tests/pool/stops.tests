@@ -1,15 +1,71 @@
 // A whole pool is stopped in the middle of its runs, by a panic beside it. The queue has to take
-// their keys back, whoever else is using it at the time.
+// their keys back, whoever else is using it at the time. What a stop means for a forgotten key or
+// for a wait to settle is tested beside the rest of those subjects.
 import sim
 import tasks
-import ../pool
-import ../workqueue { Outcome }
-import ./pool/helpers {
+import ../../pool
+import ../../workqueue { BackingOff, Failures, Outcome }
+import ./helpers {
   Diary, Entries, Event, Job, Jobs, beside_doomed_pool, doomed_pool, hold_resource, never_answer,
-  pause, pause_until, reconcile, serve_for, serve_for_a_minute, until_stopped, yield_a_few_turns,
+  pause, pause_until, reconcile, serve_for, serve_for_a_minute, until_stopped, with_pool,
+  yield_a_few_turns,
 }
 
 with Jobs = pool.new<Text, Event>(retry_after_panic: 3s), Diary = Entries.new()
+
+test "if a whole pool is stopped, another takes over its keys once the retry delay has passed"
+    with Jobs = pool.new<Text, Event>() {
+  sim.set_max_delay(0ms)
+  sim.allow_panics(1)
+  is_marked_again = each(false, true)
+  Jobs.mark("a")
+  _ = tasks.all(
+    () => until_stopped(500ms, () => pool.serve(Jobs, 1, run => hold_resource(run, 2s))),
+    () => {
+      pause(100ms)
+      with_pool(1, _ => :done, () => if is_marked_again { Jobs.mark("a") })
+    },
+  )
+
+  expect Diary.runs()
+    == [("a", if is_marked_again { :marked_during_run } else { :delay_ended }, 10_500)]
+}
+
+test "a run that's canceled, or whose pool is stopped, leaves its key's failures as they were"
+    with Jobs = pool.new<Text, Event>() {
+  sim.set_max_delay(0ms)
+  sim.allow_panics(1)
+  Jobs.mark("a")
+  _ = tasks.within(2s, () => pool.serve(Jobs, 1, run => {
+    :failed(if run.failure_count == 0 { "refused" } else { "timeout" }, [])
+  }))
+
+  pause(1s)
+  third_run = each("done", "failed", "panic", "stopped pool")
+  if third_run == "stopped pool" {
+    until_stopped(3500ms, () => pool.serve(Jobs, 1, run => hold_resource(run, 2s)))
+    expect Jobs.explain("a") is :running(_)
+    pause(10s)
+  } else {
+    _ = tasks.within(100ms, () => pool.serve(Jobs, 1, _ => {
+      pause(1s)
+      if third_run == "panic" { panic("a bug") }
+      if third_run == "done" { :done } else { :failed("canceled", []) }
+    }))
+  }
+
+  :ready(ready) = Jobs.explain("a") else panic("the key should be ready")
+  expect ready.reason == :delay_ended
+  expect ready.failures == Failures { count: 2, message: "timeout" }
+
+  pool.serve(Jobs, 1, run => {
+    Jobs.close()
+    :failed("told of {run.failure_count}", [])
+  })
+
+  failures = Failures { count: 3, message: "told of 2" }
+  expect Jobs.explain("a") == :backing_off(BackingOff { left: 4s, failures, kinds: [] })
+}
 
 test "a live worker keeps its key when another pool is stopped" {
   beside_doomed_pool(() => {
@@ -46,26 +102,6 @@ test "the keys of pools that are stopped in turn each come back after the retry 
   })
 
   expect Diary.timeline().sorted() == [("a", 4000), ("b", 5000), ("c", 5000)]
-}
-
-// A stop wakes just one of the waiters, so each of them gets a turn at having waited the longest.
-test "a queue isn't settled until a stopped run's key has run again" {
-  (serves_from, waits_from) = each((200ms, 300ms), (300ms, 200ms))
-  beside_doomed_pool(() => {
-    _ = tasks.all(
-      () => {
-        pause_until(serves_from)
-        serve_for_a_minute()
-      },
-      () => {
-        pause_until(waits_from)
-        expect pool.wait_until_settled(Jobs, timeout: 30s)
-        expect Diary.elapsed() == 4s
-      },
-    )
-  })
-
-  expect Diary.timeline() == [("a", 4000)]
 }
 
 test "a stop isn't missed because the waiter that it woke was stopped too" {
@@ -119,14 +155,6 @@ test "a stop isn't missed because the pools that it woke were canceled" {
   expect Diary.timeline().filter(entry => entry.0 == "a") == [("a", 4000)]
 }
 
-test "a closed queue isn't waited for once its last pool has been stopped" {
-  beside_doomed_pool(() => {
-    Jobs.close()
-    expect not pool.wait_until_settled(Jobs, timeout: 30s)
-    expect Diary.elapsed() == 1s
-  })
-}
-
 test "an explanation notices a stop, though no pool is left" {
   lists_all = each(false, true)
   doomed_pool(["a"], stopped_at: 1s, never_answer)
@@ -155,29 +183,6 @@ test "a pool that ends passes on a stop that it was too busy to see" {
 
   pause_until(5s)
   expect Jobs.explain("a") is :ready(_)
-}
-
-// Each wake that's left behind takes memory until its unit of work ends, and then makes the queue
-// look through all of its holders.
-test "runs, pools and waits that end as usual leave no wake behind" {
-  wakes = tasks.end_wake_count()
-  for key in ["a", "b", "c"] { Jobs.mark(key) }
-  tasks.isolated(serve_for_a_minute)
-  expect tasks.isolated(() => pool.wait_until_settled(Jobs))
-  expect Diary.timeline().size == 3
-  expect tasks.end_wake_count() == wakes
-}
-
-test "a run that panics waits for the queue's own retry delay" {
-  sim.set_max_delay(0ms)
-  sim.allow_panics(1)
-  Jobs.mark("a")
-  _ = tasks.within(1m, () => pool.serve(Jobs, 1, run => {
-    if run.reason is :marked { panic("a bug") }
-    reconcile(run)
-  }))
-
-  expect Diary.timeline() == [("a", 3000)]
 }
 
 type Owner = the_run | its_task | its_isolated_call
@@ -282,67 +287,6 @@ test "a live pool gets a stopped run's key on time, whoever else was waiting and
   }
 
   expect Diary.timeline().first_where(entry => entry.0 == "a") == ("a", free_at.ms())
-}
-
-// The pool is stopped at 1 s, and the retry delay would last until 4 s.
-test "a stopped run's key that's forgotten has no retry delay, and only waits for its cleanups" {
-  forgotten_at = each(500ms, 1200ms, 2s)
-  release_time = each(0s, 500ms, 4s)
-  (is_marked_again, is_closed) = each((false, false), (true, false), (false, true))
-  free_at = max(forgotten_at, 1s + release_time)
-  _ = tasks.all(
-    () => doomed_pool(["a"], 1s, run => hold_resource(run, release_time)),
-    () => {
-      pause(100ms)
-      serve_for_a_minute()
-    },
-    () => {
-      pause_until(forgotten_at)
-      if is_closed { Jobs.close() }
-      Jobs.forget("a")
-      if is_marked_again { Jobs.mark("a") }
-      expect pool.wait_until_settled(Jobs, timeout: 30s)
-      expect Diary.elapsed() == free_at
-      expect Jobs.explain("a") == :idle
-    },
-  )
-
-  expect Diary.timeline()[0] == ("a released", (1s + release_time).ms())
-  expect Diary.timeline()[1..] == if is_marked_again { [("a", free_at.ms())] } else { [] }
-}
-
-test "a wait to settle that's already waiting for a stopped run returns when its key is forgotten" {
-  beside_doomed_pool(() => {
-    _ = tasks.all(
-      () => {
-        expect pool.wait_until_settled(Jobs, timeout: 30s)
-        expect Diary.elapsed() == 2s
-      },
-      () => {
-        pause_until(2s)
-        Jobs.forget("a")
-      },
-    )
-  })
-}
-
-test "forgetting one of a stopped pool's keys leaves the others' retry delays alone" {
-  is_noticed_first = each(false, true)
-  doomed_pool(["a", "b", "c"], stopped_at: 1s, never_answer)
-  if is_noticed_first { _ = Jobs.explain_all() }
-  Jobs.forget("b")
-  expect Jobs.explain_all().map(entry => entry.0) == ["a", "c"]
-  serve_for_a_minute()
-  expect Diary.timeline().sorted() == [("a", 4000), ("c", 4000)]
-}
-
-test "a forgotten key's old retry delay doesn't cut short its next one" {
-  doomed_pool(["a"], stopped_at: 1s, never_answer)
-  expect Jobs.explain("a") is :running(_)
-  Jobs.forget("a")
-  doomed_pool(["a"], stopped_at: 2s, never_answer)
-  serve_for_a_minute()
-  expect Diary.timeline() == [("a", 5000)]
 }
 
 test "retry now frees a stopped pool's key, with its failures, and a mark doesn't" {

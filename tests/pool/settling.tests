@@ -1,11 +1,11 @@
-// The queue settles, and is given more work before those who are waiting for that have looked.
+// When a wait to settle returns, and what it says.
 import sim
 import tasks
-import ../pool
-import ../workqueue { Outcome }
-import ./pool/helpers {
-  Diary, Entries, Event, Job, Jobs, SlowToRelease, pause, pause_until, serve_for, take_a_second,
-  until_stopped, yield_a_few_turns,
+import ../../pool
+import ../../workqueue { Outcome }
+import ./helpers {
+  Diary, Entries, Event, Job, Jobs, SlowToRelease, beside_doomed_pool, pause, pause_until,
+  serve_for, serve_for_a_minute, take_a_second, until_stopped, with_pool, yield_a_few_turns,
 }
 
 with Jobs = pool.new<Text, Event>(), Diary = Entries.new()
@@ -16,6 +16,69 @@ fn wait_from(time: Duration, limit: Duration) {
 }
 
 fn always_fail(_run: Job) -> Outcome<Event> { :failed("timeout", []) }
+
+test "a queue settles once only parked keys are left" {
+  with_pool(
+    2,
+    run => {
+      pause(1s)
+      if run.reason is :marked { :later(5s) } else { :park([:disk]) }
+    },
+    () => {
+      expect pool.wait_until_settled(Jobs)
+      began = Clock.monotonic()
+      Jobs.mark("a")
+      expect not pool.wait_until_settled(Jobs, timeout: 3s)
+      expect pool.wait_until_settled(Jobs)
+      expect Clock.monotonic() - began == 7s
+      expect Jobs.explain("a") is :parked(_)
+    },
+  )
+}
+
+test "a closed queue is only waited for until its last run ends" {
+  keys = each(["a"].list(), ["a", "b"].list())
+  with_pool(1, take_a_second, () => {
+    began = Clock.monotonic()
+    for key in keys { Jobs.mark(key) }
+    pause(100ms)
+    Jobs.close()
+    expect pool.wait_until_settled(Jobs) == (keys.size == 1)
+    expect Clock.monotonic() - began == 1s
+  })
+}
+
+// A stop wakes just one of the waiters, so each of them gets a turn at having waited the longest.
+test "a queue isn't settled until a stopped run's key has run again"
+    with Jobs = pool.new<Text, Event>(retry_after_panic: 3s) {
+  (serves_from, waits_from) = each((200ms, 300ms), (300ms, 200ms))
+  beside_doomed_pool(() => {
+    _ = tasks.all(
+      () => {
+        pause_until(serves_from)
+        serve_for_a_minute()
+      },
+      () => {
+        pause_until(waits_from)
+        expect pool.wait_until_settled(Jobs, timeout: 30s)
+        expect Diary.elapsed() == 4s
+      },
+    )
+  })
+
+  expect Diary.timeline() == [("a", 4000)]
+}
+
+test "a closed queue isn't waited for once its last pool has been stopped"
+    with Jobs = pool.new<Text, Event>(retry_after_panic: 3s) {
+  beside_doomed_pool(() => {
+    Jobs.close()
+    expect not pool.wait_until_settled(Jobs, timeout: 30s)
+    expect Diary.elapsed() == 1s
+  })
+}
+
+// In the tests from here on, the queue may be given more work before the waits have looked at it.
 
 test "two waits both see a settling, though the first to return marks a key" {
   sim.set_max_delay(0ms)

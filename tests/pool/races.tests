@@ -3,9 +3,9 @@
 import cores
 import sim
 import tasks
-import ../pool
-import ../test/stopping { stop_after }
-import ../workqueue { Backoff, Outcome, Run }
+import ../../pool
+import ../../test/stopping { stop_after }
+import ../../workqueue { Backoff, Outcome, Run }
 
 type Name = a | b | c
 type Gate = left | right
