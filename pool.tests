@@ -1,8 +1,8 @@
 // Serving, closing, canceling and failing. The pool's other tests are in tests/pool/.
 import sim
 import ./tests/pool/helpers {
-  Diary, Entries, Event, Jobs, SlowToRelease, pause, reconcile, serve_for_a_minute, take_a_second,
-  with_pool,
+  Diary, Entries, Event, Jobs, SlowToRelease, pause, pause_until, reconcile, serve_for_a_minute,
+  take_a_second, with_pool,
 }
 import ./workqueue { BackingOff, Failures }
 
@@ -87,6 +87,32 @@ test "closing lets the runs in progress end, and keeps the other keys" {
 
   expect Diary.runs() == [("a", :marked, 0)]
   expect Jobs.explain_all().map(entry => entry.0) == ["b"]
+}
+
+test "a closed queue still takes marks, retries and reports, and runs none of their keys" {
+  with_pool(
+    1,
+    run => if run.key == "p" { :park([:network]) } else { :failed("timeout", []) },
+    () => {
+      for key in ["p", "f"] { Jobs.mark(key) }
+      pause_until(200ms)
+      Jobs.close()
+      pause_until(500ms)
+      Jobs.mark("m")
+      Jobs.retry_now("f")
+      Jobs.report(:network)
+      expect Jobs.explain_all().map(((key, status)) => "{key}: {status}") == [
+        "m: ready for 0s with 0 keys ahead, because it was marked",
+        `f: ready for 0s with 1 key ahead, because it was marked; 1 failure, most recently "timeout"`,
+        "p: ready for 0s with 2 keys ahead, because network was reported",
+      ]
+
+      expect not wait_until_settled(Jobs)
+      expect Diary.elapsed() == 500ms
+    },
+  )
+
+  expect Diary.runs() == [("p", :marked, 0), ("f", :marked, 0)]
 }
 
 test "a run that's cut short by a cancel is left for the next pool" {

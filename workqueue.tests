@@ -33,6 +33,14 @@ test "a run can't be finished twice, even once its key is running again" {
   expect queue.next(at(0s)) is none
 }
 
+test "the refusal of a run is put in words" {
+  var queue = Jobs.new(), words = ""
+  run = start(edit queue, "a", 0s)
+  queue.finish(run, :done, at(0s))
+  queue.finish(run, :done, at(0s)) catch refusal { words = "{refusal}" }
+  expect words == "that run isn't in progress in this queue"
+}
+
 test "a run from another queue is refused, though its key and id match" {
   (other_id, began) = each((1, 0s), (0, 1us))
   var queue = Jobs.new(), other = Jobs.new(id: other_id)
@@ -204,6 +212,13 @@ test "every key is explained, in the order that it will be dealt with" {
   expect "{queue.explain(each("finished", "unknown"), at(10s))}" == "idle"
 }
 
+test "a running key's events are listed in the order of their latest reports" {
+  var queue = Queue<Text, Text>.new()
+  _ = start(edit queue, "a", 0s)
+  for kind in ["x", "y", "z", "x"] { queue.report(kind, at(1s)) }
+  expect "{queue.explain("a", at(2s))}" == "running for 2s, has seen y and z and x"
+}
+
 expect "{Reason<Event>.marked_during_run}" == "it was marked during its last run"
 expect "{Reason<Event>.event_during_run(:disk)}" == "disk was reported during its last run"
 
@@ -225,6 +240,17 @@ test "a first wait of zero or less is refused, and so is a longest wait below th
   expect Backoff(first: each(0s, -1us)) fails :first_not_positive
   expect Backoff(first: 2s, longest: 2s - 1us) fails :longest_below_first
   expect Backoff(first: 6m) fails :longest_below_first
+}
+
+fn refusal_of(first: Duration, longest: Duration) -> Text? {
+  _ = Backoff(first, longest) catch refusal { return "{refusal}" }
+  none
+}
+
+test refusal_of {
+  0s, 1s  => "the first wait has to be more than zero"
+  0s, -1s => "the first wait has to be more than zero"
+  2s, 1s  => "the longest wait can't be less than the first"
 }
 
 test "nothing is kept of a forgotten key, wherever it was" {

@@ -1,11 +1,13 @@
 // When a wait to settle returns, and what it says.
+import cores
 import sim
 import tasks
 import ../../pool
 import ../../workqueue { Outcome }
 import ./helpers {
-  Diary, Entries, Event, Job, Jobs, SlowToRelease, beside_doomed_pool, pause, pause_until,
-  serve_for, serve_for_a_minute, take_a_second, until_stopped, with_pool, yield_a_few_turns,
+  Diary, Entries, Event, Job, Jobs, SlowToRelease, beside_doomed_pool, doomed_pool, hold_resource,
+  pause, pause_until, serve_for, serve_for_a_minute, take_a_second, until_stopped, with_pool,
+  yield_a_few_turns,
 }
 
 with Jobs = pool.new<Text, Event>(), Diary = Entries.new()
@@ -76,6 +78,79 @@ test "a closed queue isn't waited for once its last pool has been stopped"
     expect not pool.wait_until_settled(Jobs, timeout: 30s)
     expect Diary.elapsed() == 1s
   })
+}
+
+type LastCall = nothing | retry_now | forget | forget_and_mark
+
+test "a closed queue only waits for a stopped run's cleanup if its key was forgotten" {
+  (last_call, expected) = each(
+    (LastCall.nothing, (false, 2000)),
+    (LastCall.retry_now, (false, 2000)),
+    (LastCall.forget, (true, 4000)),
+    (LastCall.forget_and_mark, (false, 4000)),
+  )
+
+  with Jobs = pool.new<Text, Event>(retry_after_panic: each(10s, 0s)) {
+    _ = tasks.all(
+      () => doomed_pool(["a"], 1s, run => hold_resource(run, 3s)),
+      () => {
+        pause_until(2s)
+        Jobs.close()
+        if last_call is :retry_now { Jobs.retry_now("a") }
+        if last_call is :forget | :forget_and_mark { Jobs.forget("a") }
+        if last_call is :forget_and_mark { Jobs.mark("a") }
+        wait_from(2s, limit: 30s)
+      },
+    )
+  }
+
+  expect Diary.waits() == [expected]
+}
+
+test "the stop of a forgotten run doesn't settle the queue if its key was marked again" {
+  sim.set_max_delay(0ms)
+  simulate(only: [], () => beside_doomed_pool(() => {
+    pause_until(500ms)
+    Jobs.forget("a")
+    Jobs.mark("a")
+    _ = tasks.all(
+      () => wait_from(500ms, limit: 3s),
+      () => {
+        pause_until(1s)
+        yield_a_few_turns()
+        Jobs.report(:network)
+      },
+    )
+  }))
+
+  expect Diary.waits() == [(false, 3500)]
+  expect Jobs.explain("a") is :ready(_)
+}
+
+locked port CoreJobs = pool.SharedQueue<Text, Event>
+locked port CoreDiary = Entries
+
+test "a wait isn't true while a pool on another core has yet to call a forgotten key's work"
+    with CoreJobs = pool.new<Text, Event>(), CoreDiary = Entries.new() {
+  sim.set_max_delay(0ms)
+  CoreJobs.mark("a")
+  simulate(only: [], () => cores.each(2, core => {
+    if core == 0 {
+      _ = tasks.within(5s, () => pool.serve(CoreJobs, 1, run => {
+        CoreDiary.note_run(run)
+        take_a_second(run)
+      }))
+    } else {
+      CoreJobs.forget("a")
+      CoreDiary.note_wait(pool.wait_until_settled(CoreJobs, 3s))
+    }
+  }))
+
+  if CoreDiary.runs().is_empty() {
+    expect CoreDiary.waits() == [(true, 0)]
+  } else {
+    expect CoreDiary.runs() == [("a", :marked, 0)] and CoreDiary.waits() == [(true, 1000)]
+  }
 }
 
 // In the tests from here on, the queue may be given more work before the waits have looked at it.

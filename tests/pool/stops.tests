@@ -168,6 +168,17 @@ test "an explanation notices a stop, though no pool is left" {
   }
 }
 
+test "marks and reports don't notice a stop" with Jobs = pool.new<Text, Event>() {
+  doomed_pool(["a"], stopped_at: 1s, never_answer)
+  pause_until(2s)
+  Jobs.mark("b")
+  pause_until(3s)
+  Jobs.report(:network)
+  pause_until(5s)
+  serve_for_a_minute()
+  expect Diary.timeline() == [("b", 5000), ("a", 15_000)]
+}
+
 test "all of a stopped pool's keys come back together" {
   doomed_pool(["a", "b", "c"], stopped_at: 1s, never_answer)
   expect Jobs.explain_all().count(entry => entry.1 is :running(_)) == 3
