@@ -12,7 +12,7 @@ pub module
 import semaphore { Semaphore }
 import tasks
 import ./inner/line { Line }
-import ./inner/peak { Peak }
+import ./inner/tables { Table }
 import ./workqueue { Backoff, Outcome, Queue, Run, Status, default_backoff }
 
 // Its methods are a Queue's, and read the clock themselves.
@@ -20,12 +20,10 @@ pub port type SharedQueue<K: Key + Copy + Owned, Kind: Key + Copy + Owned> {
   queue: Queue<K, Kind>,
   changed: tasks.Notify,  // Pools with a free worker wait on this, as `wait_until_settled` does.
   is_closed: Bool,
-  holders: Map<Int, Holder<K, Kind>>,  // By the run's id.
-  stopped: Map<K, Holder<K, Kind>>,    // Those that are waiting out their retry delay.
-  retry_delays: Line<K, ()>,           // The same keys, by when that ends.
-  cleaning_up: List<Holder<K, Kind>>,  // Stopped ones that only wait for their cleanups.
-  holders_peak: Peak,
-  stopped_peak: Peak,
+  holders: Table<Int, Holder<K, Kind>>,  // By the run's id.
+  stopped: Table<K, Holder<K, Kind>>,    // Those that are waiting out their retry delay.
+  retry_delays: Line<K, ()>,             // The same keys, by when that ends.
+  cleaning_up: List<Holder<K, Kind>>,    // Stopped ones that only wait for their cleanups.
   retry_after_panic: Duration,
   ends_seen: Int,      // What `tasks.end_wake_count` was when the holders were last checked.
   settled_count: Int,  // How many settlings have been noted for the waits in progress.
@@ -58,12 +56,10 @@ pub fn new<K: Key + Copy + Owned, Kind: Key + Copy + Owned>(
     queue: Queue.new(backoff: backoff),
     changed: tasks.Notify.new(),
     is_closed: false,
-    holders: Map(),
-    stopped: Map(),
+    holders: Table.new(),
+    stopped: Table.new(),
     retry_delays: Line.new(),
     cleaning_up: [],
-    holders_peak: Peak.new(),
-    stopped_peak: Peak.new(),
     retry_after_panic,
     ends_seen: tasks.end_wake_count(),
     settled_count: 0,
@@ -234,7 +230,7 @@ fn SharedQueue.note_if_settled(edit self) {
 fn SharedQueue.is_settled(self) -> Bool {
   @queue.next_due() is none
     and @stopped.is_empty()
-    and @holders.all((_, holder) => @leaves_nothing(holder))
+    and @holders.map.all((_, holder) => @leaves_nothing(holder))
     and @cleaning_up.all(holder => @leaves_nothing(holder))
 }
 
@@ -275,14 +271,9 @@ internal fn SharedQueue.handle_permit(
 
 internal fn SharedQueue.finish(edit self, run: Run<K, Kind>, take ending: Ending<Kind>)
     uses Clock, tasks {
-  @remove_holder(run.id).end_wake.cancel()
+  holder = @holders.remove(run.id) else panic("a run in progress has a holder")
+  holder.end_wake.cancel()
   @end_run(run, ending)
-}
-
-fn SharedQueue.remove_holder(edit self, run_id: Int) -> Holder<K, Kind> {
-  holder = @holders.swap_remove(run_id) else panic("a run in progress has a holder")
-  if @holders_peak.should_shrink(@holders.size) { @holders.shrink_to_fit() }
-  holder
 }
 
 // Takes back the keys of pools that were stopped. Such a run keeps its key, even against a mark,
@@ -293,9 +284,9 @@ internal fn SharedQueue.finish_stopped_runs(edit self) uses Clock, tasks {
   ends = tasks.end_wake_count()
   if ends != @ends_seen {
     @ends_seen = ends
-    for id in @holders.keys() {
-      if not @holders[id].unit.has_ended() { continue }
-      holder = @remove_holder(id)
+    for id in @holders.map.keys() {
+      if not @holders.map[id].unit.has_ended() { continue }
+      holder = @holders.remove(id) else panic("it was just found")
       key = holder.run.key
       if @queue.was_retried_or_forgotten(key) {
         @cleaning_up.push(holder)
@@ -318,8 +309,7 @@ internal fn SharedQueue.finish_stopped_runs(edit self) uses Clock, tasks {
 
 // Does nothing if the key isn't waiting out a retry delay.
 fn SharedQueue.end_retry_delay(edit self, key: K) {
-  holder = @stopped.swap_remove(key) else return
-  if @stopped_peak.should_shrink(@stopped.size) { @stopped.shrink_to_fit() }
+  holder = @stopped.remove(key) else return
   @retry_delays.remove(key)
   @finish_once_cleaned_up(holder)
 }

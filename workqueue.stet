@@ -10,8 +10,8 @@ part status, terms, waits
 
 import ./inner/line { Line, Place }
 import ./inner/parking { Parking }
-import ./inner/peak { Peak }
 import ./inner/runs { Hold, Runs }
+import ./inner/tables { Table }
 
 // K names a thing that needs attention, and Kind is a kind of event. A key is in at most one of
 // `line`, `runs` and `parking`, and the queue keeps nothing about a key that's in none.
@@ -25,15 +25,16 @@ pub type Queue<K: Key + Copy + Owned, Kind: Key + Copy + Owned> {
   line: Line<K, Reason<Kind>>,
   runs: Runs<K, Kind>,
   parking: Parking<K, Kind>,
-  failures: Map<K, Failures>,
-  failures_peak: Peak,
+  failures: Table<K, Failures>,
 }
-  claim every key, _ in @runs.holds { not @line.places.has(key) and not @parking.spots.has(key) }
-  claim every key, _ in @parking.spots {
+  claim every key, _ in @runs.holds.map {
+    not @line.places.has(key) and not @parking.spots.has(key)
+  }
+  claim every key, _ in @parking.spots.map {
     if @line.places.get(key) is some(place) { place.note is :backoff_ended }
   }
-  claim every key, _ in @failures { @runs.holds.has(key) or @line.places.has(key) }
-  claim every key, _ in @failures { not @was_forgotten_during_run(key) }
+  claim every key, _ in @failures.map { @runs.holds.has(key) or @line.places.has(key) }
+  claim every key, _ in @failures.map { not @was_forgotten_during_run(key) }
   claim every method { @id == old @id and @backoff == old @backoff }
 
 // What a worker says at the end of a run.
@@ -77,8 +78,7 @@ pub fn Queue.new(id: Int = 0, backoff: Backoff = default_backoff) -> Queue<K, Ki
     line: Line.new(),
     runs: Runs.new(),
     parking: Parking.new(),
-    failures: Map(),
-    failures_peak: Peak.new(),
+    failures: Table.new(),
   }
 }
 
@@ -88,7 +88,7 @@ pub fn Queue.new(id: Int = 0, backoff: Backoff = default_backoff) -> Queue<K, Ki
 pub fn Queue.mark(edit self, take key: K, now: MonotonicTime) {
   claim if (old self).is_running(key) {
     @was_marked_during_run(key)
-      and @runs.holds[key] == Hold { ..(old @runs.holds)[key], is_marked: true }
+      and @runs.holds.map[key] == Hold { ..(old @runs.holds).map[key], is_marked: true }
       and every kind: Kind {
         @heard_during_run(key, kind) == (old self).heard_during_run(key, kind)
       }
@@ -117,7 +117,8 @@ pub fn Queue.mark(edit self, take key: K, now: MonotonicTime) {
 pub fn Queue.retry_now(edit self, take key: K, now: MonotonicTime) {
   claim if (old self).is_running(key) {
     @is_running(key)
-      and @runs.holds[key] == Hold { ..(old @runs.holds)[key], is_marked: true, is_retried: true }
+      and @runs.holds.map[key]
+        == Hold { ..(old @runs.holds).map[key], is_marked: true, is_retried: true }
       and every kind: Kind {
         @heard_during_run(key, kind) == (old self).heard_during_run(key, kind)
       }
@@ -184,7 +185,7 @@ pub fn Queue.report(edit self, kind: Kind, now: MonotonicTime) {
 
   claim identical(@runs.holds, old @runs.holds) and @runs.next_id == old @runs.next_id
   claim identical(@failures, old @failures)
-  claim every key, _ in @runs.holds {
+  claim every key, _ in @runs.holds.map {
     every other: Kind {
       @heard_during_run(key, other) == (other == kind or (old self).heard_during_run(key, other))
     }
@@ -214,7 +215,7 @@ pub fn Queue.report(edit self, kind: Kind, now: MonotonicTime) {
         if waiting[..at].has(earlier)
             and not (old self).is_ready(earlier, now)
             and (old self).is_ready(other, now) {
-          (old @line.places)[other].is_ahead_of(@line.places[earlier])
+          (old @line.places).map[other].is_ahead_of(@line.places.map[earlier])
         }
       }
     }
@@ -393,7 +394,7 @@ pub fn Queue.next_due(self) -> MonotonicTime? {
   }
 
   claim if result is some(time) {
-    any key, _ in @line.places { @due(key) == time }
+    any key, _ in @line.places.map { @due(key) == time }
   }
 
   @line.first_due()
@@ -441,7 +442,7 @@ pub fn Queue.explain(self, key: K, now: MonotonicTime) -> Status<Kind> {
 pub fn Queue.explain_all(self, now: MonotonicTime) -> List<(K, Status<Kind>)> {
   var all = @runs.keys().map(key => (key, @explain(key, now)))
   for ahead, key in @line.keys() {
-    all.push((key, @status_in_line(key, @line.places[key], ahead, now)))
+    all.push((key, @status_in_line(key, @line.places.map[key], ahead, now)))
   }
 
   // A key with failures is in line too, so it has been listed.
@@ -459,9 +460,7 @@ internal fn Queue.failures_of(self, key: K) -> read Failures? {
 }
 
 fn Queue.clear_failures(edit self, key: K) {
-  if @failures.is_empty() { return }
-  @failures.swap_remove(key)
-  if @failures_peak.should_shrink(@failures.size) { @failures.shrink_to_fit() }
+  if not @failures.is_empty() { @failures.remove(key) }
 }
 
 internal fn Queue.failure_count(self, key: K) -> Int {

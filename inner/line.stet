@@ -2,22 +2,20 @@
 //
 // Ready keys and delayed keys share the line, and a key is ready once its time has come. So nothing
 // has to move a key when its delay ends, and a later mark can't get ahead of it.
-import sorted
-import ./peak { Peak }
+import ./tables { SortedTable, Table }
 
 // The ticket orders the keys that are due at the same time.
 pub data Place<Note: Copy + Owned> { due: MonotonicTime, ticket: Int, note: Note }
 
 pub type Line<K: Key + Copy + Owned, Note: Copy + Owned> {
-  pub readonly places: Map<K, Place<Note>>,
-  order: sorted.SortedMap<(MonotonicTime, Int), K>,
+  pub readonly places: Table<K, Place<Note>>,
+  order: SortedTable<(MonotonicTime, Int), K>,
   next_ticket: Int,
-  peak: Peak,
 }
-  claim @order.is_valid()
-  claim every _, place in @places { place.ticket < @next_ticket }
-  claim every key, place in @places { @order.get((place.due, place.ticket)) == key }
-  claim every entry in @order.entries() {
+  claim @order.map.is_valid()
+  claim every _, place in @places.map { place.ticket < @next_ticket }
+  claim every key, place in @places.map { @order.map.get((place.due, place.ticket)) == key }
+  claim every entry in @order.map.entries() {
     @places.get(entry.value) is some(place) and entry.key == (place.due, place.ticket)
   }
 
@@ -28,14 +26,14 @@ pub spec fn Place.is_ahead_of(self, other: Place<Note>) -> Bool {
 pub fn Line.new() -> Line<K, Note> {
   claim result.places.is_empty()
 
-  Line { places: Map(), order: sorted.SortedMap.new(), next_ticket: 0, peak: Peak.new() }
+  Line { places: Table.new(), order: SortedTable.new(), next_ticket: 0 }
 }
 
 // Puts a key behind all those that are due by the same time. If it had a place, it gives that up.
 pub fn Line.put(edit self, take key: K, due: MonotonicTime, take note: Note) {
   claim @places.get(key) is some(place) and place.due == due and identical(place.note, note)
-  claim every other, place in @places {
-    if other != key and place.due <= due { place.is_ahead_of(@places[key]) }
+  claim every other, place in @places.map {
+    if other != key and place.due <= due { place.is_ahead_of(@places.map[key]) }
   }
 
   claim every other: K {
@@ -45,10 +43,10 @@ pub fn Line.put(edit self, take key: K, due: MonotonicTime, take note: Note) {
   ticket = @next_ticket
   @next_ticket += 1
   if @places.put(key, Place { due, ticket, note }) is some(earlier) {
-    _ = @order.remove((earlier.due, earlier.ticket))
+    @order.remove((earlier.due, earlier.ticket))
   }
 
-  _ = @order.put((due, ticket), key)
+  @order.put((due, ticket), key)
 }
 
 // Does nothing if the key isn't in line.
@@ -58,9 +56,8 @@ pub fn Line.remove(edit self, key: K) {
     other == key or identical(@places.get(other), (old @places).get(other))
   }
 
-  place = @places.swap_remove(key) else return
-  _ = @order.remove((place.due, place.ticket))
-  @shrink_if_sparse()
+  place = @places.remove(key) else return
+  @order.remove((place.due, place.ticket))
 }
 
 // Removes the key at the front and returns it with its note, unless it isn't due yet.
@@ -70,34 +67,27 @@ pub fn Line.pop_due(edit self, now: MonotonicTime) -> (K, Note)? {
       and place.due <= now
       and identical(place.note, note)
       and not @places.has(key)
-      and (every _, other in @places { place.is_ahead_of(other) })
+      and (every _, other in @places.map { place.is_ahead_of(other) })
       and (every other: K {
         other == key or identical(@places.get(other), (old @places).get(other))
       })
   } else {
-    identical(self, old self) and every _, place in @places { place.due > now }
+    identical(self, old self) and every _, place in @places.map { place.due > now }
   }
 
   if (try @first_due()) > now { return none }
   first = try @order.pop_first()
-  place = @places.swap_remove(first.value) else panic("a key in line has a place")
-  @shrink_if_sparse()
+  place = @places.remove(first.value) else panic("a key in line has a place")
   (first.value, place.note)
 }
 
-fn Line.shrink_if_sparse(edit self) {
-  if not @peak.should_shrink(@places.size) { return }
-  @places.shrink_to_fit()
-  @order = copy @order  // A SortedMap frees its blocks, but not the room that it had to list them.
-}
-
 pub fn Line.first_due(self) -> MonotonicTime? {
-  claim every _, place in @places { result is some(time) and time <= place.due }
+  claim every _, place in @places.map { result is some(time) and time <= place.due }
   claim if result is some(time) {
-    any _, place in @places { place.due == time }
+    any _, place in @places.map { place.due == time }
   }
 
-  (try @order.first()).key.0
+  (try @order.map.first()).key.0
 }
 
 pub fn Line.is_due(self, key: K, now: MonotonicTime) -> Bool {
@@ -105,8 +95,8 @@ pub fn Line.is_due(self, key: K, now: MonotonicTime) -> Bool {
 }
 
 pub fn Line.count_ahead(self, place: Place<Note>) -> Int {
-  @order.iter().less_than((place.due, place.ticket)).count()
+  @order.map.iter().less_than((place.due, place.ticket)).count()
 }
 
 // Returns the keys from front to back.
-pub fn Line.keys(self) -> List<K> { @order.values() }
+pub fn Line.keys(self) -> List<K> { @order.map.values() }

@@ -1,30 +1,28 @@
 // The keys that are waiting for an event, indexed by kind so that a report only visits the keys
 // that it wakes.
-import ./peak { Peak }
+import ./tables { Table }
 
 // The ticket orders the keys by when they were parked.
 pub data Spot<Kind: Copy + Owned> { kinds: List<Kind>, since: MonotonicTime, ticket: Int }
 
 // The keys that are waiting for one kind.
-type Waiters<K: Key + Copy + Owned> { keys: Set<K>, peak: Peak }
+type Waiters<K: Key + Copy + Owned> = Table<K, ()>
 
 pub type Parking<K: Key + Copy + Owned, Kind: Key + Copy + Owned> {
-  pub readonly spots: Map<K, Spot<Kind>>,
-  by_kind: Map<Kind, Waiters<K>>,
+  pub readonly spots: Table<K, Spot<Kind>>,
+  by_kind: Table<Kind, Waiters<K>>,
   next_ticket: Int,
-  spots_peak: Peak,
-  kinds_peak: Peak,
 }
   claim every kind: Kind {
     every key: K { is_listed(@by_kind, kind, key) == @is_waiting(key, kind) }
   }
 
-spec fn is_listed<K: Key + Copy + Owned, Kind: Key>(
-  by_kind: Map<Kind, Waiters<K>>,
+spec fn is_listed<K: Key + Copy + Owned, Kind: Key + Copy + Owned>(
+  by_kind: Table<Kind, Waiters<K>>,
   kind: Kind,
   key: K,
 ) -> Bool {
-  by_kind.get(kind) is some(waiters) and waiters.keys.has(key)
+  by_kind.get(kind) is some(waiters) and waiters.has(key)
 }
 
 pub spec fn Parking.is_waiting(self, key: K, kind: Kind) -> Bool {
@@ -34,13 +32,7 @@ pub spec fn Parking.is_waiting(self, key: K, kind: Kind) -> Bool {
 pub fn Parking.new() -> Parking<K, Kind> {
   claim result.spots.is_empty()
 
-  Parking {
-    spots: Map(),
-    by_kind: Map(),
-    next_ticket: 0,
-    spots_peak: Peak.new(),
-    kinds_peak: Peak.new(),
-  }
+  Parking { spots: Table.new(), by_kind: Table.new(), next_ticket: 0 }
 }
 
 pub fn Parking.add(edit self, take key: K, take kinds: List<Kind>, now: MonotonicTime) {
@@ -59,7 +51,7 @@ pub fn Parking.add(edit self, take key: K, take kinds: List<Kind>, now: Monotoni
       }
     }
 
-    @by_kind.get_or_insert(kind, Waiters { keys: Set(), peak: Peak.new() }).keys.add(key)
+    @by_kind.get_or_insert(kind, Table.new()).put(key, ())
   }
 
   @spots.put(key, Spot { kinds, since: now, ticket: @next_ticket })
@@ -73,8 +65,7 @@ pub fn Parking.remove(edit self, key: K) {
     other == key or identical(@spots.get(other), (old @spots).get(other))
   }
 
-  spot = @spots.swap_remove(key) else return
-  if @spots_peak.should_shrink(@spots.size) { @spots.shrink_to_fit() }
+  spot = @spots.remove(key) else return
   for at, kind in spot.kinds {
     invariant every listed: Kind {
       every other: K {
@@ -86,13 +77,8 @@ pub fn Parking.remove(edit self, key: K) {
 
     // A kind that's listed twice may be gone by its second turn.
     edit waiters = @by_kind.get(kind) else continue
-    waiters.keys.swap_remove(key)
-    if waiters.keys.is_empty() {
-      @by_kind.swap_remove(kind)
-      if @kinds_peak.should_shrink(@by_kind.size) { @by_kind.shrink_to_fit() }
-    } else if waiters.peak.should_shrink(waiters.keys.size) {
-      waiters.keys.shrink_to_fit()
-    }
+    waiters.remove(key)
+    if waiters.is_empty() { @by_kind.remove(kind) }
   }
 }
 
@@ -100,15 +86,15 @@ pub fn Parking.remove(edit self, key: K) {
 pub fn Parking.waiting_for(self, kind: Kind) -> List<K> {
   claim every key: K { result.has(key) == @is_waiting(key, kind) }
 
-  if @by_kind.get(kind) is some(waiters) { @oldest_first(waiters.keys.keys()) } else { [] }
+  if @by_kind.get(kind) is some(waiters) { @oldest_first(waiters.map.keys()) } else { [] }
 }
 
 // Returns all the keys, in the order that they were parked.
-pub fn Parking.keys(self) -> List<K> { @oldest_first(@spots.keys()) }
+pub fn Parking.keys(self) -> List<K> { @oldest_first(@spots.map.keys()) }
 
 fn Parking.oldest_first(self, take keys: List<K>) -> List<K> {
   claim is_permutation(result, old keys)
 
-  keys.sort_by_int(key => @spots[key].ticket)
+  keys.sort_by_int(key => @spots.map[key].ticket)
   keys
 }

@@ -11,7 +11,7 @@ test "nothing is kept for a kind that no key waits for" {
   parking.add("a", [1, 1, 2], Clock.monotonic())
   parking.add("b", [2, 3], Clock.monotonic())
   parking.remove("a")
-  expect Set.of(parking.by_kind.keys()) == Set.of([2, 3])
+  expect Set.of(parking.by_kind.map.keys()) == Set.of([2, 3])
   parking.remove("b")
   expect parking.by_kind.is_empty()
 }

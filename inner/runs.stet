@@ -2,8 +2,7 @@
 //
 // An event is stored once, and not for each run, so a report costs the same however many workers
 // there are. Reports are numbered, since their times could tie with a run's.
-import sorted
-import ./peak { Peak }
+import ./tables { SortedTable, Table }
 
 // The run hears the report that's numbered `first_report`, and all those after it. `is_retried`
 // says that one of its marks was a retry, which also skips the wait if the run fails.
@@ -18,22 +17,20 @@ pub data Hold {
 }
 
 pub type Runs<K: Key + Copy + Owned, Kind: Key + Copy + Owned> {
-  pub readonly holds: Map<K, Hold>,
+  pub readonly holds: Table<K, Hold>,
   pub readonly next_id: Int,
-  last_report: Map<Kind, Int>,
+  last_report: Table<Kind, Int>,
   // So that a run's events are found without the older ones.
-  by_report: sorted.SortedMap<Int, Kind>,
+  by_report: SortedTable<Int, Kind>,
   next_report: Int,
   unswept: Int,  // How many reports and ends of runs there have been since the last sweep.
-  holds_peak: Peak,
-  events_peak: Peak,
 }
-  claim every _, hold in @holds { hold.id < @next_id and hold.first_report <= @next_report }
-  claim @by_report.is_valid()
-  claim every kind, number in @last_report {
-    number < @next_report and @by_report.get(number) == kind
+  claim every _, hold in @holds.map { hold.id < @next_id and hold.first_report <= @next_report }
+  claim @by_report.map.is_valid()
+  claim every kind, number in @last_report.map {
+    number < @next_report and @by_report.map.get(number) == kind
   }
-  claim every entry in @by_report.entries() { @last_report.get(entry.value) == entry.key }
+  claim every entry in @by_report.map.entries() { @last_report.get(entry.value) == entry.key }
 
 // Whether a key's run is the same one as before, with the same marks and events.
 pub spec fn Runs.keeps(self, before: Runs<K, Kind>, key: K) -> Bool {
@@ -45,14 +42,12 @@ pub fn Runs.new() -> Runs<K, Kind> {
   claim result.holds.is_empty()
 
   Runs {
-    holds: Map(),
+    holds: Table.new(),
     next_id: 0,
-    last_report: Map(),
-    by_report: sorted.SortedMap.new(),
+    last_report: Table.new(),
+    by_report: SortedTable.new(),
     next_report: 0,
     unswept: 0,
-    holds_peak: Peak.new(),
-    events_peak: Peak.new(),
   }
 }
 
@@ -87,9 +82,9 @@ pub fn Runs.mark(edit self, key: K, is_retry: Bool) -> Bool {
   claim result == (old @holds).has(key) and @next_id == old @next_id
   claim if result {
     @holds.get(key) == Hold {
-      ..(old @holds)[key],
+      ..(old @holds).map[key],
       is_marked: true,
-      is_retried: is_retry or (old @holds)[key].is_retried,
+      is_retried: is_retry or (old @holds).map[key].is_retried,
     }
   } else {
     not @holds.has(key)
@@ -126,7 +121,7 @@ pub fn Runs.forget(edit self, key: K) {
 // Notes an event for every run that's in progress.
 pub fn Runs.hear(edit self, kind: Kind) {
   claim identical(@holds, old @holds) and @next_id == old @next_id
-  claim every key, _ in @holds {
+  claim every key, _ in @holds.map {
     every other: Kind {
       @has_heard(key, other) == (other == kind or (old self).has_heard(key, other))
     }
@@ -136,8 +131,8 @@ pub fn Runs.hear(edit self, kind: Kind) {
   @sweep_if_due()
   number = @next_report
   @next_report += 1
-  if @last_report.put(kind, number) is some(earlier) { _ = @by_report.remove(earlier) }
-  _ = @by_report.put(number, kind)
+  if @last_report.put(kind, number) is some(earlier) { @by_report.remove(earlier) }
+  @by_report.put(number, kind)
 }
 
 // Whether the key is running, and an event of this kind has been reported since that run began.
@@ -154,7 +149,7 @@ pub fn Runs.events_heard(self, hold: Hold) -> Set<Kind> {
   }
 
   var kinds = Set<Kind>()
-  for entry in @by_report.iter().at_least(hold.first_report) {
+  for entry in @by_report.map.iter().at_least(hold.first_report) {
     invariant every kind in kinds {
       @last_report.get(kind) is some(number) and number >= hold.first_report
     }
@@ -163,7 +158,7 @@ pub fn Runs.events_heard(self, hold: Hold) -> Set<Kind> {
       @last_report.get(left.value) == left.key and left.key >= hold.first_report
     }
 
-    invariant every kind, number in @last_report {
+    invariant every kind, number in @last_report.map {
       number < hold.first_report
         or kinds.has(kind)
         or _rest.entries().any(left => left.value == kind)
@@ -176,17 +171,16 @@ pub fn Runs.events_heard(self, hold: Hold) -> Set<Kind> {
 }
 
 // Returns the keys in the order that their runs began.
-pub fn Runs.keys(self) -> List<K> { @holds.keys().sorted_by(key => @holds[key].id) }
+pub fn Runs.keys(self) -> List<K> { @holds.map.keys().sorted_by(key => @holds.map[key].id) }
 
 pub fn Runs.end(edit self, key: K) {
   claim not @holds.has(key) and @next_id == old @next_id
   claim every other: K { other == key or @keeps(old self, other) }
 
-  @holds.swap_remove(key)
-  if @holds_peak.should_shrink(@holds.size) { @holds.shrink_to_fit() }
+  @holds.remove(key)
   if @holds.is_empty() {
-    @last_report = Map()
-    @by_report = sorted.SortedMap.new()
+    @last_report = Table.new()
+    @by_report = SortedTable.new()
   } else if not @last_report.is_empty() {
     @sweep_if_due()
   }
@@ -195,7 +189,7 @@ pub fn Runs.end(edit self, key: K) {
 // A sweep visits every run, so it waits until enough calls have paid for it.
 fn Runs.sweep_if_due(edit self) {
   @unswept += 1
-  if @unswept < @holds.size { return }
+  if @unswept < @holds.map.size { return }
   @unswept = 0
   @sweep()
 }
@@ -207,14 +201,10 @@ fn Runs.sweep(edit self) {
   claim every key: K { @keeps(old self, key) }
 
   var oldest = @next_report
-  for _, hold in @holds { oldest = min(oldest, hold.first_report) }
-  prove every _, hold in @holds { oldest <= hold.first_report }
-  while @by_report.first() is some(first) and first.key < oldest {
+  for _, hold in @holds.map { oldest = min(oldest, hold.first_report) }
+  prove every _, hold in @holds.map { oldest <= hold.first_report }
+  while @by_report.map.first() is some(first) and first.key < oldest {
     entry = @by_report.pop_first() else panic("it has a first entry")
-    @last_report.swap_remove(entry.value)
-    if @events_peak.should_shrink(@last_report.size) {
-      @last_report.shrink_to_fit()
-      @by_report = copy @by_report  // As in a Line.
-    }
+    @last_report.remove(entry.value)
   }
 }

@@ -6,7 +6,7 @@ test "a queue that's never idle forgets the events that no run needs" {
     runs.hear(n)
     runs.end(n - 1)
     expect runs.has_heard(n, n) and not runs.has_heard(n, n - 1)
-    expect runs.last_report.size <= 4
+    expect runs.last_report.map.size <= 4
   }
 }
 
@@ -32,5 +32,5 @@ test "a long run's events are forgotten after it, even if no new kind is ever re
   _ = runs.begin(1, Clock.monotonic())
   runs.end(0)
   runs.hear(7)
-  expect runs.last_report.keys() == [7] and runs.by_report.values() == [7]
+  expect runs.last_report.map.keys() == [7] and runs.by_report.map.values() == [7]
 }
