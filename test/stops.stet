@@ -48,7 +48,8 @@ fn wait_for_first_run() {
 // A limit on CPU time has to stop the pool before the panic can, so that wait never returns.
 fn wait_to_stop(cause: Cause) {
   wait_for_first_run()
-  while cause is :cpu_limit { _ = Clock.monotonic() }
+  if cause is not :cpu_limit { return }
+  loop { _ = Clock.monotonic() }
 }
 
 fn doomed_pool(cause: Cause) {
