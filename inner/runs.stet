@@ -1,8 +1,9 @@
 // The keys that workers hold, and what has happened to each since its run began.
 //
 // An event is stored once, and not for each run, so a report costs the same however many workers
-// there are. Reports are numbered, since their times could tie with a run's.
-import ./tables { SortedTable, Table }
+// there are.
+import ./events { EventLog }
+import ./tables { Table }
 
 // The run hears the report that's numbered `first_report`, and all those after it. `is_retried`
 // says that one of its marks was a retry, which also skips the wait if the run fails.
@@ -19,18 +20,12 @@ pub data Hold {
 pub type Runs<K: Key + Copy + Owned, Kind: Key + Copy + Owned> {
   pub readonly holds: Table<K, Hold>,
   pub readonly next_id: Int,
-  last_report: Table<Kind, Int>,
-  // So that a run's events are found without the older ones.
-  by_report: SortedTable<Int, Kind>,
-  next_report: Int,
+  events: EventLog<Kind>,
   unswept: Int,  // How many reports and ends of runs there have been since the last sweep.
 }
-  claim every _, hold in @holds.map { hold.id < @next_id and hold.first_report <= @next_report }
-  claim @by_report.map.is_valid()
-  claim every kind, number in @last_report.map {
-    number < @next_report and @by_report.map.get(number) == kind
+  claim every _, hold in @holds.map {
+    hold.id < @next_id and hold.first_report <= @events.next_report
   }
-  claim every entry in @by_report.map.entries() { @last_report.get(entry.value) == entry.key }
 
 // Whether a key's run is the same one as before, with the same marks and events.
 pub spec fn Runs.keeps(self, before: Runs<K, Kind>, key: K) -> Bool {
@@ -41,14 +36,7 @@ pub spec fn Runs.keeps(self, before: Runs<K, Kind>, key: K) -> Bool {
 pub fn Runs.new() -> Runs<K, Kind> {
   claim result.holds.is_empty()
 
-  Runs {
-    holds: Table.new(),
-    next_id: 0,
-    last_report: Table.new(),
-    by_report: SortedTable.new(),
-    next_report: 0,
-    unswept: 0,
-  }
+  Runs { holds: Table.new(), next_id: 0, events: EventLog.new(), unswept: 0 }
 }
 
 // Begins a run, and returns an id that no earlier run had.
@@ -68,7 +56,7 @@ pub fn Runs.begin(edit self, take key: K, now: MonotonicTime) -> Int {
   @holds.put(key, Hold {
     id,
     since: now,
-    first_report: @next_report,
+    first_report: @events.next_report,
     is_marked: false,
     is_retried: false,
     is_forgotten: false,
@@ -129,46 +117,16 @@ pub fn Runs.hear(edit self, kind: Kind) {
 
   if @holds.is_empty() { return }
   @sweep_if_due()
-  number = @next_report
-  @next_report += 1
-  if @last_report.put(kind, number) is some(earlier) { @by_report.remove(earlier) }
-  @by_report.put(number, kind)
+  @events.add(kind)
 }
 
 // Whether the key is running, and an event of this kind has been reported since that run began.
 pub fn Runs.has_heard(self, key: K, kind: Kind) -> Bool {
-  @holds.get(key) is some(hold)
-    and @last_report.get(kind) is some(number)
-    and number >= hold.first_report
+  @holds.get(key) is some(hold) and @events.has_since(hold.first_report, kind)
 }
 
 // Returns the kinds in the order of their latest reports.
-pub fn Runs.events_heard(self, hold: Hold) -> Set<Kind> {
-  claim every kind: Kind {
-    result.has(kind) == (@last_report.get(kind) is some(number) and number >= hold.first_report)
-  }
-
-  var kinds = Set<Kind>()
-  for entry in @by_report.map.iter().at_least(hold.first_report) {
-    invariant every kind in kinds {
-      @last_report.get(kind) is some(number) and number >= hold.first_report
-    }
-
-    invariant every left in _rest.entries() {
-      @last_report.get(left.value) == left.key and left.key >= hold.first_report
-    }
-
-    invariant every kind, number in @last_report.map {
-      number < hold.first_report
-        or kinds.has(kind)
-        or _rest.entries().any(left => left.value == kind)
-    }
-
-    kinds.add(entry.value)
-  }
-
-  kinds
-}
+pub fn Runs.events_heard(self, hold: Hold) -> Set<Kind> { @events.kinds_since(hold.first_report) }
 
 // Returns the keys in the order that their runs began.
 pub fn Runs.keys(self) -> List<K> { @holds.map.keys().sorted_by(key => @holds.map[key].id) }
@@ -179,9 +137,10 @@ pub fn Runs.end(edit self, key: K) {
 
   @holds.remove(key)
   if @holds.is_empty() {
-    @last_report = Table.new()
-    @by_report = SortedTable.new()
-  } else if not @last_report.is_empty() {
+    // No run can need an event or a report's number now, and no sweep is owed for an empty log.
+    @events = EventLog.new()
+    @unswept = 0
+  } else if not @events.is_empty() {
     @sweep_if_due()
   }
 }
@@ -194,17 +153,14 @@ fn Runs.sweep_if_due(edit self) {
   @sweep()
 }
 
-// Forgets the events that came before every run in progress. Kinds can hold data, so a queue that's
+// Drops the events that came before every run in progress. Kinds can hold data, so a queue that's
 // never idle would otherwise grow without end.
 fn Runs.sweep(edit self) {
   claim identical(@holds, old @holds) and @next_id == old @next_id
   claim every key: K { @keeps(old self, key) }
 
-  var oldest = @next_report
+  var oldest = @events.next_report
   for _, hold in @holds.map { oldest = min(oldest, hold.first_report) }
   prove every _, hold in @holds.map { oldest <= hold.first_report }
-  while @by_report.map.first() is some(first) and first.key < oldest {
-    entry = @by_report.pop_first() else panic("it has a first entry")
-    @last_report.remove(entry.value)
-  }
+  @events.drop_before(oldest)
 }

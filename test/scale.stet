@@ -173,7 +173,7 @@ fn keys_that_rise_and_fall() {
   }
 }
 
-// The run needs every one of these events, so no sweep can forget any.
+// The run needs every one of these events, so no sweep can drop any.
 fn one_long_run() {
   now = Clock.monotonic()
   var queue = Queue<Int, Event>.new()
