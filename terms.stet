@@ -17,11 +17,11 @@ pub spec fn Queue.has_ended(self, run: Run<K, Kind>) -> Bool {
 }
 
 pub spec fn Queue.was_marked_during_run(self, key: K) -> Bool {
-  @runs.holds.get(key) is some(hold) and hold.is_marked
+  @runs.holds.get(key) is some(hold) and hold.mark is :plain | :retry
 }
 
 pub spec fn Queue.was_retried_during_run(self, key: K) -> Bool {
-  @runs.holds.get(key) is some(hold) and hold.is_retried
+  @runs.holds.get(key) is some(hold) and hold.mark is :retry
 }
 
 pub spec fn Queue.heard_during_run(self, key: K, kind: Kind) -> Bool { @runs.has_heard(key, kind) }

@@ -9,7 +9,7 @@ pub module
 part status, terms, waits
 
 import ./inner/line { Line, Place }
-import ./inner/parking { Parking }
+import ./inner/parking { Parking, Spot }
 import ./inner/runs { Hold, Runs }
 import ./inner/tables { Table }
 
@@ -88,7 +88,10 @@ pub fn Queue.new(id: Int = 0, backoff: Backoff = default_backoff) -> Queue<K, Ki
 pub fn Queue.mark(edit self, take key: K, now: MonotonicTime) {
   claim if (old self).is_running(key) {
     @was_marked_during_run(key)
-      and @runs.holds.map[key] == Hold { ..(old @runs.holds).map[key], is_marked: true }
+      and @runs.holds.map[key] == Hold {
+        ..(old @runs.holds).map[key],
+        mark: if (old self).was_retried_during_run(key) { :retry } else { :plain },
+      }
       and every kind: Kind {
         @heard_during_run(key, kind) == (old self).heard_during_run(key, kind)
       }
@@ -117,8 +120,7 @@ pub fn Queue.mark(edit self, take key: K, now: MonotonicTime) {
 pub fn Queue.retry_now(edit self, take key: K, now: MonotonicTime) {
   claim if (old self).is_running(key) {
     @is_running(key)
-      and @runs.holds.map[key]
-        == Hold { ..(old @runs.holds).map[key], is_marked: true, is_retried: true }
+      and @runs.holds.map[key] == Hold { ..(old @runs.holds).map[key], mark: :retry }
       and every kind: Kind {
         @heard_during_run(key, kind) == (old self).heard_during_run(key, kind)
       }
@@ -142,7 +144,7 @@ pub fn Queue.retry_now(edit self, take key: K, now: MonotonicTime) {
 pub fn Queue.forget(edit self, key: K) {
   claim @is_gone(key) and not @failures.has(key)
   claim if (old @runs.holds).get(key) is some(hold) {
-    @runs.holds.get(key) == Hold { ..hold, is_marked: false, is_retried: false, is_forgotten: true }
+    @runs.holds.get(key) == Hold { ..hold, mark: :unmarked, is_forgotten: true }
       and every kind: Kind {
         @heard_during_run(key, kind) == (old self).heard_during_run(key, kind)
       }
@@ -312,31 +314,50 @@ pub fn Queue.finish(
   claim @runs.next_id == old @runs.next_id
 
   hold = @hold_of(run)
-  if outcome is not :failed(_, _) { @clear_failures(run.key) }
-  match outcome {
-    _ if hold.is_forgotten => if hold.is_marked { @line.put(run.key, now, :marked_during_run) }
-    :failed(message, kinds) => {
-      count = @failure_count(run.key) + 1
-      @failures.put(run.key, Failures { count, message })
-      if hold.is_retried {
-        @line.put(run.key, now, :marked_during_run)
-      } else if kinds.first_where(kind => @runs.has_heard(run.key, kind)) is some(kind) {
-        @line.put(run.key, now, :event_during_run(kind))
-      } else {
-        @line.put(run.key, now + max(@backoff.wait_after(count), min_backoff), :backoff_ended)
+
+  // An answer that's ignored asks for nothing, as `done` does.
+  var answer: Outcome<Kind> = if hold.is_forgotten { :done } else { outcome }
+  failure_count = @update_failures(run.key, edit answer)
+  if @reason_to_rerun(run.key, hold, answer) is some(reason) {
+    @line.put(run.key, now, reason)
+  } else {
+    match take answer {
+      :done => {}
+      :later(delay) => @line.put(run.key, now + max(delay, 0s), :delay_ended)
+      :park(kinds) => @parking.add(run.key, kinds, now)
+      :failed(_, kinds) => {
+        wait = max(@backoff.wait_after(failure_count), min_backoff)
+        @line.put(run.key, now + wait, :backoff_ended)
         @parking.add(run.key, kinds, now)
       }
-    }
-    _ if hold.is_marked => @line.put(run.key, now, :marked_during_run)
-    :done => {}
-    :later(delay) => @line.put(run.key, now + max(delay, 0s), :delay_ended)
-    :park(kinds) => match kinds.first_where(kind => @runs.has_heard(run.key, kind)) {
-      some(kind) => @line.put(run.key, now, :event_during_run(kind))
-      none => @parking.add(run.key, kinds, now)
     }
   }
 
   @runs.end(run.key)
+}
+
+// Adds a failure to the key's count, or clears that for any other answer, and returns the count. A
+// failure's message is moved out of the answer, to save copying it.
+fn Queue.update_failures(edit self, key: K, edit answer: Outcome<Kind>) -> Int {
+  proved require @is_running(key) and (answer is :done or not @was_forgotten_during_run(key))
+
+  if edit answer is :failed(message, _) {
+    count = @failure_count(key) + 1
+    @failures.put(key, Failures { count, message: replace(edit message, "") })
+    count
+  } else {
+    @clear_failures(key)
+    0
+  }
+}
+
+// Returns what came during a run that overrides its answer, and makes its key ready at once. A mark
+// is looked for before an event, but only a retry overrides a failure.
+fn Queue.reason_to_rerun(self, key: K, hold: Hold, answer: Outcome<Kind>) -> Reason<Kind>? {
+  is_overridden = if answer is :failed(_, _) { hold.mark is :retry } else { hold.is_marked() }
+  if is_overridden { return :marked_during_run }
+  :park(kinds) | :failed(_, kinds) = answer else return none
+  :event_during_run(try kinds.first_where(kind => @runs.has_heard(key, kind)))
 }
 
 // Ends a run that was cut short, and so says nothing about its key. The key joins the back of the
@@ -356,7 +377,7 @@ internal fn Queue.give_back(edit self, run: Run<K, Kind>, now: MonotonicTime) fa
   claim @runs.next_id == old @runs.next_id and identical(@failures, old @failures)
 
   hold = @hold_of(run)
-  if hold.is_marked {
+  if hold.is_marked() {
     @line.put(run.key, now, :marked_during_run)
   } else if not hold.is_forgotten {
     @line.put(run.key, now, :delay_ended)
@@ -372,12 +393,12 @@ internal fn Queue.was_forgotten_during_run(self, key: K) -> Bool {
 
 // Whether the key is running, and has been retried now or forgotten since that run began.
 internal fn Queue.was_retried_or_forgotten(self, key: K) -> Bool {
-  @runs.holds.get(key) is some(hold) and (hold.is_retried or hold.is_forgotten)
+  @runs.holds.get(key) is some(hold) and (hold.mark is :retry or hold.is_forgotten)
 }
 
 // Whether the key is running, and will be idle however that run ends.
 internal fn Queue.is_gone_after_run(self, key: K) -> Bool {
-  @runs.holds.get(key) is some(hold) and hold.is_forgotten and not hold.is_marked
+  @runs.holds.get(key) is some(hold) and hold.is_forgotten and not hold.is_marked()
 }
 
 fn Queue.hold_of(self, run: Run<K, Kind>) -> Hold {
@@ -423,14 +444,14 @@ pub fn Queue.explain(self, key: K, now: MonotonicTime) -> Status<Kind> {
     events = @runs.events_heard(hold)
     :running(Running {
       elapsed: now - hold.since,
-      is_marked: hold.is_marked,
+      is_marked: hold.is_marked(),
       events,
       failures: @failures_of(key),
     })
   } else if @line.places.get(key) is some(place) {
     @status_in_line(key, place, @line.count_ahead(place), now)
   } else if @parking.spots.get(key) is some(spot) {
-    :parked(Parked { kinds: spot.kinds, waited: now - spot.since })
+    status_in_spot(spot, now)
   } else {
     :idle
   }
@@ -445,9 +466,11 @@ pub fn Queue.explain_all(self, now: MonotonicTime) -> List<(K, Status<Kind>)> {
     all.push((key, @status_in_line(key, @line.places.map[key], ahead, now)))
   }
 
-  // A key with failures is in line too, so it has been listed.
+  // A key that's backing off has a spot too, but has already been listed in line.
   for key in @parking.keys() {
-    if @failures_of(key) is none { all.push((key, @explain(key, now))) }
+    if not @line.places.has(key) {
+      all.push((key, status_in_spot(@parking.spots.map[key], now)))
+    }
   }
 
   all
@@ -489,4 +512,8 @@ fn Queue.status_in_line(
   } else {
     :delayed(Delayed { left: place.due - now })
   }
+}
+
+fn status_in_spot<Kind: Key + Copy + Owned>(spot: Spot<Kind>, now: MonotonicTime) -> Status<Kind> {
+  :parked(Parked { kinds: spot.kinds, waited: now - spot.since })
 }

@@ -5,17 +5,15 @@
 import ./events { EventLog }
 import ./tables { Table }
 
-// The run hears the report that's numbered `first_report`, and all those after it. `is_retried`
-// says that one of its marks was a retry, which also skips the wait if the run fails.
-// `is_forgotten` says that the run's ending is to be ignored, and then only later marks are noted.
-pub data Hold {
-  id: Int,
-  since: MonotonicTime,
-  first_report: Int,
-  is_marked: Bool,
-  is_retried: Bool,
-  is_forgotten: Bool,
-}
+// The strongest mark that a key has had during its run. A retry is a mark that also skips the wait
+// if the run fails.
+pub type Mark = unmarked | plain | retry
+
+// The run hears the report that's numbered `first_report`, and all those after it. `is_forgotten`
+// says that the run's ending is to be ignored, and then only later marks are noted.
+pub data Hold { id: Int, since: MonotonicTime, first_report: Int, mark: Mark, is_forgotten: Bool }
+
+pub fn Hold.is_marked(self) -> Bool { @mark is not :unmarked }
 
 pub type Runs<K: Key + Copy + Owned, Kind: Key + Copy + Owned> {
   pub readonly holds: Table<K, Hold>,
@@ -45,8 +43,7 @@ pub fn Runs.begin(edit self, take key: K, now: MonotonicTime) -> Int {
   claim @holds.get(key) is some(hold)
     and hold.id == result
     and hold.since == now
-    and not hold.is_marked
-    and not hold.is_retried
+    and hold.mark is :unmarked
     and not hold.is_forgotten
   claim every kind: Kind { not @has_heard(key, kind) }
   claim every other: K { other == key or @keeps(old self, other) }
@@ -57,8 +54,7 @@ pub fn Runs.begin(edit self, take key: K, now: MonotonicTime) -> Int {
     id,
     since: now,
     first_report: @events.next_report,
-    is_marked: false,
-    is_retried: false,
+    mark: :unmarked,
     is_forgotten: false,
   })
 
@@ -71,8 +67,7 @@ pub fn Runs.mark(edit self, key: K, is_retry: Bool) -> Bool {
   claim if result {
     @holds.get(key) == Hold {
       ..(old @holds).map[key],
-      is_marked: true,
-      is_retried: is_retry or (old @holds).map[key].is_retried,
+      mark: if is_retry or (old @holds).map[key].mark is :retry { :retry } else { :plain },
     }
   } else {
     not @holds.has(key)
@@ -82,8 +77,10 @@ pub fn Runs.mark(edit self, key: K, is_retry: Bool) -> Bool {
   claim every other: K { other == key or @keeps(old self, other) }
 
   edit hold = @holds.get(key) else return false
-  hold.is_marked = true
-  if is_retry { hold.is_retried = true }
+  if hold.mark is not :retry {
+    hold.mark = if is_retry { :retry } else { :plain }
+  }
+
   true
 }
 
@@ -91,7 +88,7 @@ pub fn Runs.mark(edit self, key: K, is_retry: Bool) -> Bool {
 // running.
 pub fn Runs.forget(edit self, key: K) {
   claim if (old @holds).get(key) is some(hold) {
-    @holds.get(key) == Hold { ..hold, is_marked: false, is_retried: false, is_forgotten: true }
+    @holds.get(key) == Hold { ..hold, mark: :unmarked, is_forgotten: true }
   } else {
     not @holds.has(key)
   }
@@ -101,8 +98,7 @@ pub fn Runs.forget(edit self, key: K) {
   claim every other: K { other == key or @keeps(old self, other) }
 
   edit hold = @holds.get(key) else return
-  hold.is_marked = false
-  hold.is_retried = false
+  hold.mark = :unmarked
   hold.is_forgotten = true
 }
 
