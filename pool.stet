@@ -9,10 +9,9 @@
 
 pub module
 
-import semaphore { Semaphore }
+import semaphore
 import tasks
-import ./inner/line { Line }
-import ./inner/tables { Table }
+import ./inner/holders { Holders }
 import ./workqueue { Backoff, Outcome, Queue, Run, Status, default_backoff }
 
 // Its methods are a Queue's, and read the clock themselves.
@@ -20,34 +19,17 @@ pub port type SharedQueue<K: Key + Copy + Owned, Kind: Key + Copy + Owned> {
   queue: Queue<K, Kind>,
   changed: tasks.Notify,  // Pools with a free worker wait on this, as `wait_until_settled` does.
   is_closed: Bool,
-  holders: Table<Int, Holder<K, Kind>>,  // By the run's id.
-  stopped: Table<K, Holder<K, Kind>>,    // Those that are waiting out their retry delay.
-  retry_delays: Line<K, ()>,             // The same keys, by when that ends.
-  cleaning_up: List<Holder<K, Kind>>,    // Stopped ones that only wait for their cleanups.
   retry_after_panic: Duration,
-  ends_seen: Int,      // What `tasks.end_wake_count` was when the holders were last checked.
+  holders: Holders<K, Kind>,
   settled_count: Int,  // How many settlings have been noted for the waits in progress.
   is_awaited: Bool,    // Whether a wait to settle has begun since the last of those.
-}
-
-// The unit of work that has a run. If its whole pool is stopped, as by a panic in the request
-// that called `serve`, it can't finish the run, so the queue does.
-//
-// A stopped unit counts as ended before its cleanups have run, but it keeps a semaphore's permit
-// until they have. So the work is done under a permit, which nobody else ever asks for. The
-// runtime cleans up after a stopped pool's runs one at a time, and gives each permit back in its
-// turn. Nothing tells us any sooner that a run has no cleanups, so its key waits for that too.
-type Holder<K: Copy + Owned, Kind: Copy + Owned> {
-  run: Run<K, Kind>,
-  unit: tasks.UnitId,
-  end_wake: tasks.EndWake,
-  in_use: Semaphore,
 }
 
 pub type WorkerCount = Int where it >= 1
 
 // A run that a panic or a limit stops is a failure with no kinds. Its key waits for its backoff or
-// for `retry_after_panic`, whichever is longer.
+// for `retry_after_panic`, whichever is longer. The keys of a whole pool that's stopped are held
+// back for `retry_after_panic` too.
 pub fn new<K: Key + Copy + Owned, Kind: Key + Copy + Owned>(
   retry_after_panic: Duration = 10s,
   backoff: Backoff = default_backoff,
@@ -56,12 +38,8 @@ pub fn new<K: Key + Copy + Owned, Kind: Key + Copy + Owned>(
     queue: Queue.new(backoff: backoff),
     changed: tasks.Notify.new(),
     is_closed: false,
-    holders: Table.new(),
-    stopped: Table.new(),
-    retry_delays: Line.new(),
-    cleaning_up: [],
     retry_after_panic,
-    ends_seen: tasks.end_wake_count(),
+    holders: Holders.new(),
     settled_count: 0,
     is_awaited: false,
   }
@@ -73,17 +51,17 @@ pub fn SharedQueue.mark(edit self, take key: K) uses Clock, tasks {
   @changed.wake_all()
 }
 
-// It also ends the retry delay of a key whose pool was stopped, or is stopped during this run.
+// The key also skips `retry_after_panic` if its pool was stopped, or is stopped during this run.
 pub fn SharedQueue.retry_now(edit self, take key: K) uses Clock, tasks {
   @note_if_settled()
   @queue.retry_now(key, Clock.monotonic())
-  @end_retry_delay(key)
+  if @holders.release(key) is some(run) { @end_run(run, :cut_short) }
   @changed.wake_all()
 }
 
 pub fn SharedQueue.forget(edit self, key: K) uses Clock, tasks {
   @queue.forget(key)
-  @end_retry_delay(key)
+  if @holders.release(key) is some(run) { @end_run(run, :cut_short) }
   @changed.wake_all()
 }
 
@@ -94,12 +72,12 @@ pub fn SharedQueue.report(edit self, kind: Kind) uses Clock, tasks {
 }
 
 pub fn SharedQueue.explain(edit self, key: K) -> Status<Kind> uses Clock, tasks {
-  @finish_stopped_runs()
+  @take_back_stopped_runs()
   @queue.explain(key, Clock.monotonic())
 }
 
 pub fn SharedQueue.explain_all(edit self) -> List<(K, Status<Kind>)> uses Clock, tasks {
-  @finish_stopped_runs()
+  @take_back_stopped_runs()
   @queue.explain_all(Clock.monotonic())
 }
 
@@ -141,8 +119,8 @@ pub fn serve<K: Key + Copy + Owned, Kind: Key + Copy + Owned>(
     },
   )
 
-  // A pool that was too busy to wait may be the last to look, so it starts any retry delays.
-  queue.finish_stopped_runs()
+  // A pool that was too busy to wait may be the last to look, so it has to notice any stops.
+  queue.take_back_stopped_runs()
   relay.cancel()
 }
 
@@ -185,7 +163,7 @@ fn wait_for_run<K: Key + Copy + Owned, Kind: Key + Copy + Owned>(
 
   // The last wait may have used up a stopped run's wake, just before a cancel. This can't be left
   // until `serve` returns, since the pool's other runs may take any time to end.
-  queue.finish_stopped_runs()
+  queue.take_back_stopped_runs()
   :done
 }
 
@@ -203,12 +181,12 @@ internal type Progress = busy | settled | closed_with_work_left
 
 // `since` is what `begin_wait` returned.
 internal fn SharedQueue.progress(edit self, since: Int) -> Progress uses Clock, tasks {
-  @finish_stopped_runs()
+  @take_back_stopped_runs()
   if @settled_count > since or @is_settled() { return :settled }
-  if not @is_closed or not @holders.is_empty() { return :busy }
+  if not @is_closed or @holders.any_working() { return :busy }
 
   // A forgotten run that's cleaning up may be all that's left, and it needs no worker to end.
-  if @cleaning_up.any(holder => @queue.was_forgotten_during_run(holder.run.key)) { return :busy }
+  if @holders.any_cleaning_up(key => @queue.was_forgotten_during_run(key)) { return :busy }
   :closed_with_work_left
 }
 
@@ -226,38 +204,24 @@ fn SharedQueue.note_if_settled(edit self) {
 }
 
 // A stopped run may be over before the queue has taken it back. This allows for that without taking
-// any back, since a mark or a report shouldn't start or end another key's retry delay.
+// any back, since a mark or a report shouldn't start or end another key's `retry_after_panic`.
 fn SharedQueue.is_settled(self) -> Bool {
-  @queue.next_due() is none
-    and @stopped.is_empty()
-    and @holders.map.all((_, holder) => @leaves_nothing(holder))
-    and @cleaning_up.all(holder => @leaves_nothing(holder))
-}
-
-fn SharedQueue.leaves_nothing(self, holder: Holder<K, Kind>) -> Bool {
-  holder.unit.has_ended() and holder.in_use.is_idle() and @queue.is_gone_after_run(holder.run.key)
+  @queue.next_due() is none and @holders.all_over(key => @queue.is_gone_after_run(key))
 }
 
 internal fn SharedQueue.changed_key(self) -> tasks.Notify { @changed }
 
 internal fn SharedQueue.start(edit self) -> Offer<K, Kind> uses Clock, tasks {
-  @finish_stopped_runs()
+  @take_back_stopped_runs()
   if @is_closed { return :closed }
   now = Clock.monotonic()
   if @queue.next(now) is some(run) {
-    end_wake = @changed.wake_one_at_end()
-    @holders.put(run.id, Holder {
-      run,
-      unit: tasks.current_unit(),
-      end_wake,
-      in_use: Semaphore.new(1),
-    })
-
+    @holders.add(run, @changed)
     return :run(run)
   }
 
   key_due = @queue.next_due() else (now + forever)
-  :wait((if @retry_delays.first_due() is some(due) { min(due, key_due) } else { key_due }) - now)
+  :wait((if @holders.next_release() is some(due) { min(due, key_due) } else { key_due }) - now)
 }
 
 internal fn SharedQueue.handle_permit(
@@ -265,57 +229,27 @@ internal fn SharedQueue.handle_permit(
   run_id: Int,
   request: semaphore.Request,
 ) -> semaphore.Response uses tasks {
-  edit holder = @holders.get(run_id) else panic("a run in progress has a holder")
-  holder.in_use.handle(request)
+  @holders.handle_permit(run_id, request)
 }
 
 internal fn SharedQueue.finish(edit self, run: Run<K, Kind>, take ending: Ending<Kind>)
     uses Clock, tasks {
-  holder = @holders.remove(run.id) else panic("a run in progress has a holder")
-  holder.end_wake.cancel()
+  @holders.remove(run.id)
   @end_run(run, ending)
 }
 
-// Takes back the keys of pools that were stopped. Such a run keeps its key, even against a mark,
-// until the retry delay has passed and its cleanups have ended. A key that's forgotten or retried
-// now has no such delay. The run's `end_wake` comes once at the stop, and again after those
-// cleanups.
-internal fn SharedQueue.finish_stopped_runs(edit self) uses Clock, tasks {
-  ends = tasks.end_wake_count()
-  if ends != @ends_seen {
-    @ends_seen = ends
-    for id in @holders.map.keys() {
-      if not @holders.map[id].unit.has_ended() { continue }
-      holder = @holders.remove(id) else panic("it was just found")
-      key = holder.run.key
-      if @queue.was_retried_or_forgotten(key) {
-        @cleaning_up.push(holder)
-      } else {
-        @retry_delays.put(key, Clock.monotonic() + @retry_after_panic, ())
-        @stopped.put(key, holder)
-      }
-
+// Brings the runs of stopped pools up to date, and gives back the keys of those that are over.
+// Pools, waits and explanations call this whenever they look at the queue, and nothing else does.
+internal fn SharedQueue.take_back_stopped_runs(edit self) uses Clock, tasks {
+  if @holders.take_news() {
+    if @holders.notice_stops(@retry_after_panic, key => @queue.was_retried_or_forgotten(key)) {
       @changed.wake_all()
     }
 
-    for holder in take replace(edit @cleaning_up, []) { @finish_once_cleaned_up(holder) }
+    for run in @holders.remove_cleaned_up() { @end_run(run, :cut_short) }
   }
 
-  while not @stopped.is_empty() and @retry_delays.pop_due(Clock.monotonic()) is some((key, _)) {
-    if not @stopped.has(key) { panic("a key with a retry delay was stopped") }
-    @end_retry_delay(key)
-  }
-}
-
-// Does nothing if the key isn't waiting out a retry delay.
-fn SharedQueue.end_retry_delay(edit self, key: K) {
-  holder = @stopped.remove(key) else return
-  @retry_delays.remove(key)
-  @finish_once_cleaned_up(holder)
-}
-
-fn SharedQueue.finish_once_cleaned_up(edit self, take holder: Holder<K, Kind>) {
-  if holder.in_use.is_idle() { @end_run(holder.run, :cut_short) } else { @cleaning_up.push(holder) }
+  for run in @holders.release_due() { @end_run(run, :cut_short) }
 }
 
 fn SharedQueue.end_run(edit self, run: Run<K, Kind>, take ending: Ending<Kind>) {

@@ -67,7 +67,7 @@ MarkAfterLook is Jobs {
   }
 
   forward mark, retry_now, forget, report, explain, explain_all, close, progress, changed_key
-  forward begin_wait, handle_permit, finish, finish_stopped_runs
+  forward begin_wait, handle_permit, finish, take_back_stopped_runs
 }
 
 test "a mark that comes just as a pool is going to sleep isn't missed" {
@@ -151,7 +151,7 @@ test "a run that panics is tried again later, and the other keys go on" {
     == [("bad", :marked, 0), ("good", :marked, 1000), ("bad", :backoff_ended, 10_000)]
 }
 
-test "a run that panics waits for the queue's own retry delay"
+test "a run that panics waits for the queue's own retry_after_panic"
     with Jobs = new<Text, Event>(retry_after_panic: 3s) {
   sim.set_max_delay(0ms)
   sim.allow_panics(1)
@@ -214,7 +214,7 @@ test "a pool that's asleep wakes when a failed key's wait ends, by its time, an 
   ]
 }
 
-test "work that marks its own key and panics waits for the longer of the two delays" {
+test "work that marks its own key and panics waits for the longer of its backoff and retry_after_panic" {
   sim.allow_panics(8)
   with_pool(
     2,
@@ -233,7 +233,7 @@ test "work that marks its own key and panics waits for the longer of the two del
   expect Diary.runs().map(entry => entry.2 * 1ms) == [0s, 10s, 20s, 30s, 40s, 56s, 88s]
 }
 
-test "a run that a limit stops has failed, and its delay can be more than the longest wait" {
+test "a run that a limit stops has failed, and retry_after_panic can be more than the longest wait" {
   sim.set_max_delay(0ms)
   sim.allow_panics(1)
   with Jobs = new<Text, Event>(backoff: Backoff(first: 1s, longest: 5s)) {

@@ -268,7 +268,7 @@ pub fn Queue.next(edit self, now: MonotonicTime) -> Run<K, Kind>? {
 // answer but `failed` clears the key's failures. If the key was forgotten during the run, the
 // answer is ignored, and only a mark since then makes the key ready.
 //
-// If the run failed, its wait is at least `min_backoff`. A pool passes its delay after a panic.
+// If the run failed, its wait is at least `min_backoff`. A pool passes its `retry_after_panic`.
 pub fn Queue.finish(
   edit self,
   run: Run<K, Kind>,

@@ -49,15 +49,16 @@ pub fn Line.put(edit self, take key: K, due: MonotonicTime, take note: Note) {
   @order.put((due, ticket), key)
 }
 
-// Does nothing if the key isn't in line.
-pub fn Line.remove(edit self, key: K) {
+// Returns the key's note, or does nothing if it isn't in line.
+pub fn Line.remove(edit self, key: K) -> ignorable Note? {
   claim not @places.has(key)
   claim every other: K {
     other == key or identical(@places.get(other), (old @places).get(other))
   }
 
-  place = @places.remove(key) else return
+  place = try @places.remove(key)
   @order.remove((place.due, place.ticket))
+  place.note
 }
 
 // Removes the key at the front and returns it with its note, unless it isn't due yet.

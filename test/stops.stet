@@ -1,6 +1,6 @@
-// Stops pools in the middle of their runs, with no retry delay, while a pool on another core waits
-// to take over. The tests do this in a simulator, and this checks that the real runtime orders its
-// wakes and cleanups in the same way. Each stop is logged.
+// Stops pools in the middle of their runs, with a retry_after_panic of 0, while a pool on another
+// core waits to take over. The tests do this in a simulator, and this checks that the real runtime
+// orders its wakes and cleanups in the same way. Each stop is logged.
 import cores
 import tasks
 import ../pool

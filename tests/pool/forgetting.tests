@@ -100,8 +100,8 @@ test "a closed queue still forgets a key" {
   expect Jobs.explain_all().is_empty()
 }
 
-// The pool is stopped at 1 s, and the retry delay would last until 4 s.
-test "a stopped run's key that's forgotten has no retry delay, and only waits for its cleanups"
+// The pool is stopped at 1 s, and retry_after_panic would last until 4 s.
+test "a stopped run's key that's forgotten skips retry_after_panic, and only waits for its cleanups"
     with Jobs = pool.new<Text, Event>(retry_after_panic: 3s) {
   forgotten_at = each(500ms, 1200ms, 2s)
   release_time = each(0s, 500ms, 4s)
@@ -144,7 +144,7 @@ test "a wait to settle that's already waiting for a stopped run returns when its
   })
 }
 
-test "forgetting one of a stopped pool's keys leaves the others' retry delays alone"
+test "forgetting one of a stopped pool's keys leaves the others held back"
     with Jobs = pool.new<Text, Event>(retry_after_panic: 3s) {
   is_noticed_first = each(false, true)
   doomed_pool(["a", "b", "c"], stopped_at: 1s, never_answer)
@@ -155,7 +155,7 @@ test "forgetting one of a stopped pool's keys leaves the others' retry delays al
   expect Diary.timeline().sorted() == [("a", 4000), ("c", 4000)]
 }
 
-test "a forgotten key's old retry delay doesn't cut short its next one"
+test "a forgotten key that's stopped again is held back for all of retry_after_panic"
     with Jobs = pool.new<Text, Event>(retry_after_panic: 3s) {
   doomed_pool(["a"], stopped_at: 1s, never_answer)
   expect Jobs.explain("a") is :running(_)

@@ -13,7 +13,7 @@ import ./helpers {
 
 with Jobs = pool.new<Text, Event>(retry_after_panic: 3s), Diary = Entries.new()
 
-test "if a whole pool is stopped, another takes over its keys once the retry delay has passed"
+test "if a whole pool is stopped, another takes over its keys once retry_after_panic has passed"
     with Jobs = pool.new<Text, Event>() {
   sim.set_max_delay(0ms)
   sim.allow_panics(1)
@@ -90,7 +90,7 @@ test "a delay that ends sooner or later than a stopped run is kept to" {
     == [("a", 4000), ("delayed", marked_at), ("delayed", marked_at + 2000)]
 }
 
-test "the keys of pools that are stopped in turn each come back after the retry delay" {
+test "the keys of pools that are stopped in turn each come back after retry_after_panic" {
   beside_doomed_pool(() => {
     _ = tasks.all(
       () => doomed_pool(["b", "c"], stopped_at: 2s, never_answer),
@@ -208,7 +208,7 @@ fn hold_resource_in(owner: Owner, run: Job, release_time: Duration) -> Outcome<E
   :done
 }
 
-test "a stopped run keeps its key until its cleanups have ended, however short the retry delay" {
+test "a stopped run keeps its key until its cleanups have ended, however short retry_after_panic is" {
   retry_ms = each(-100, 0, 100, 500, 700)
   owner = each(Owner.all)
   is_marked_again = each(false, true)
@@ -360,8 +360,12 @@ test "a stopped pool's key that's retried now still waits for its cleanup" {
 type Call = nothing | mark | retry_now | forget
 
 // Says when "a" should next run, if its pool is stopped at 1 s and it gets these calls.
-fn next_run(calls: [(Duration, Call)], retry_delay: Duration, release_time: Duration) -> Duration? {
-  var free_at = 1s + max(retry_delay, release_time), is_wanted = true
+fn next_run(
+  calls: [(Duration, Call)],
+  retry_after_panic: Duration,
+  release_time: Duration,
+) -> Duration? {
+  var free_at = 1s + max(retry_after_panic, release_time), is_wanted = true
   for (time, call) in calls {
     if call is :nothing { continue }
     if time > free_at and is_wanted { break }
@@ -372,12 +376,12 @@ fn next_run(calls: [(Duration, Call)], retry_delay: Duration, release_time: Dura
   if is_wanted and free_at < 1m { free_at } else { none }
 }
 
-// There are two calls during the run, one during its cleanup, one after that, and one after the
-// retry delay, unless that's forever.
+// There are two calls during the run, one during its cleanup, one after that, and one after
+// retry_after_panic, unless that's forever.
 test "a stopped run's key runs as soon as it's wanted and free, whatever calls it gets" {
   calls = [500ms, 700ms, 1500ms, 3s, 5s].map(time => (time, each(Call.all)))
-  (retry_delay, release_time) = (each(3s, forever), each(0s, 1s))
-  with Jobs = pool.new<Text, Event>(retry_after_panic: retry_delay) {
+  (retry_after_panic, release_time) = (each(3s, forever), each(0s, 1s))
+  with Jobs = pool.new<Text, Event>(retry_after_panic: retry_after_panic) {
     _ = tasks.all(
       () => doomed_pool(["a", "b"], 1s, run => {
         if run.key == "a" { hold_resource(run, release_time) } else { never_answer(run) }
@@ -398,8 +402,8 @@ test "a stopped run's key runs as soon as it's wanted and free, whatever calls i
     )
   }
 
-  expect first_run("a") == next_run(calls, retry_delay, release_time)
-  expect first_run("b") == next_run([], retry_delay, release_time)
+  expect first_run("a") == next_run(calls, retry_after_panic, release_time)
+  expect first_run("b") == next_run([], retry_after_panic, release_time)
 }
 
 fn first_run(key: Str) -> Duration? {
