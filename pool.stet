@@ -9,20 +9,22 @@
 
 pub module
 
+part settling
+
 import semaphore
 import tasks
 import ./inner/holders { Holders }
 import ./workqueue { Backoff, Outcome, Queue, Run, Status, default_backoff }
 
-// Its methods are a Queue's, and read the clock themselves.
+// Its methods are a Queue's, and read the clock themselves. Each one that can add work has to begin
+// with `note_if_settled`.
 pub port type SharedQueue<K: Key + Copy + Owned, Kind: Key + Copy + Owned> {
   queue: Queue<K, Kind>,
   changed: tasks.Notify,  // Pools with a free worker wait on this, as `wait_until_settled` does.
   is_closed: Bool,
   retry_after_panic: Duration,
   holders: Holders<K, Kind>,
-  settled_count: Int,  // How many settlings have been noted for the waits in progress.
-  is_awaited: Bool,    // Whether a wait to settle has begun since the last of those.
+  settlings: Settlings,
 }
 
 pub type WorkerCount = Int where it >= 1
@@ -40,8 +42,7 @@ pub fn new<K: Key + Copy + Owned, Kind: Key + Copy + Owned>(
     is_closed: false,
     retry_after_panic,
     holders: Holders.new(),
-    settled_count: 0,
-    is_awaited: false,
+    settlings: Settlings {},
   }
 }
 
@@ -124,24 +125,6 @@ pub fn serve<K: Key + Copy + Owned, Kind: Key + Copy + Owned>(
   relay.cancel()
 }
 
-// Waits until no key is running, ready, delayed or backing off, so that only a mark or an event
-// could cause another run. Returns true if that was so at any moment of the wait, though the queue
-// may be busy again by then. Otherwise returns false once the time runs out, the task is canceled,
-// or the queue is closed with work that will never start.
-pub fn wait_until_settled<K: Key + Copy + Owned, Kind: Key + Copy + Owned>(
-  queue: port SharedQueue<K, Kind>,
-  timeout: Duration = forever,
-) -> Bool uses tasks {
-  since = queue.begin_wait()
-  relay = queue.changed_key().wake_one_at_end()  // As in `serve`.
-  _ = queue.changed_key().wait_until(timeout, () => queue.progress(since) is not :busy)
-
-  // A cancel ends the wait without a last look.
-  has_settled = queue.progress(since) is :settled
-  relay.cancel()
-  has_settled
-}
-
 fn wait_for_run<K: Key + Copy + Owned, Kind: Key + Copy + Owned>(
   queue: port SharedQueue<K, Kind>,
 ) -> tasks.Next<Run<K, Kind>> {
@@ -176,38 +159,6 @@ internal type Offer<K: Copy + Owned, Kind: Copy + Owned> =
 // A run has crashed if a panic or a limit stopped just that run, and the text says which. It's cut
 // short if it's canceled, or if its whole pool is stopped.
 internal type Ending<Kind: Copy + Owned> = answered(Outcome<Kind>) | crashed(Text) | cut_short
-
-internal type Progress = busy | settled | closed_with_work_left
-
-// `since` is what `begin_wait` returned.
-internal fn SharedQueue.progress(edit self, since: Int) -> Progress uses Clock, tasks {
-  @take_back_stopped_runs()
-  if @settled_count > since or @is_settled() { return :settled }
-  if not @is_closed or @holders.any_working() { return :busy }
-
-  // A forgotten run that's cleaning up may be all that's left, and it needs no worker to end.
-  if @holders.any_cleaning_up(key => @queue.was_forgotten_during_run(key)) { return :busy }
-  :closed_with_work_left
-}
-
-internal fn SharedQueue.begin_wait(edit self) -> Int {
-  @is_awaited = true
-  @settled_count
-}
-
-// Every call that can add work begins with this, since a wait may not get to look before it does.
-// With no wait to take them back, there could be any number of stopped runs to look through.
-fn SharedQueue.note_if_settled(edit self) {
-  if not @is_awaited or not @is_settled() { return }
-  @settled_count += 1
-  @is_awaited = false
-}
-
-// A stopped run may be over before the queue has taken it back. This allows for that without taking
-// any back, since a mark or a report shouldn't start or end another key's `retry_after_panic`.
-fn SharedQueue.is_settled(self) -> Bool {
-  @queue.next_due() is none and @holders.all_over(key => @queue.is_gone_after_run(key))
-}
 
 internal fn SharedQueue.changed_key(self) -> tasks.Notify { @changed }
 
