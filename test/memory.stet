@@ -3,32 +3,12 @@
 import runtime
 import tasks
 import ../workqueue { Outcome, Queue }
-
-const megabyte = 1_000_000
+import ./helpers { Event, check, drain, finish, start, within }
 
 type Jobs = Queue<Int, Int>
 type Exit = forgotten | done
 
-fn check(holds: Bool) {
-  if not holds { panic("the queue gave a wrong answer") }
-}
-
-fn within_memory(bytes: Int, stage: Str, work: concurrent fn()) {
-  tasks.isolated(limits: tasks.Limits { memory: bytes }, work) catch stop {
-    panic("{stage}: {stop}")
-  }
-}
-
-// Runs the keys that are ready, and returns them.
-fn drain(edit queue: Jobs, now: MonotonicTime, work: fn(Int) -> Outcome<Int>) -> List<Int> {
-  var keys = List<Int>()
-  while queue.next(now) is some(run) {
-    queue.finish(run, work(run.key), now) catch _ { panic("the run is in progress") }
-    keys.push(run.key)
-  }
-
-  keys
-}
+fn megabytes(count: Int) -> tasks.Limits { tasks.Limits { memory: count * 1_000_000 } }
 
 // Each job's keys all wait for a kind of its own, and then all but the first leave.
 fn one_key_left_of_each_job(is_failing: Bool, exit: Exit) {
@@ -70,7 +50,7 @@ fn queues_in_turn(queue_count: Int, is_failing: Bool, exit: Exit, keys_left: Int
         queue.forget(key)
       } else {
         run = queue.next(now) else panic("a key is ready")
-        queue.finish(run, :done, now) catch _ { panic("the run is in progress") }
+        finish(edit queue, run, :done, now)
       }
     }
 
@@ -81,6 +61,29 @@ fn queues_in_turn(queue_count: Int, is_failing: Bool, exit: Exit, keys_left: Int
     check(drain(edit queue, now, _ => :done) == if keys_left == 0 { [] } else { [key_count - 1] })
     check(queue.explain_all(now).is_empty())
   }
+}
+
+// Every key and kind is new, and one key stays in line throughout. The limit on memory is too small
+// to keep even a number for each.
+fn keys_that_come_and_go() {
+  now = Clock.monotonic()
+  var queue = Queue<Int, Event>.new()
+  finish(edit queue, start(edit queue, -1, now), :failed("timeout", [:everyone]), now)
+  for key in 0..1_000_000 {
+    run = start(edit queue, key, now)
+    if key % 5 == 0 { queue.forget(key) }
+    outcome: Outcome<Event> = match key % 4 {
+      0 => :later(0s)
+      1 => :later(1h)
+      2 => :park([:everyone, :only(key)])
+      else => :failed("timeout", [:everyone, :only(key)])
+    }
+
+    finish(edit queue, run, outcome, now)
+    if key % 5 != 0 { queue.forget(key) }
+  }
+
+  check(queue.explain_all(now).size == 1)
 }
 
 fn memory_left() -> Int {
@@ -95,27 +98,24 @@ fn one_run_left_of_a_million() {
   long_run = queue.next(now) else panic("a key is ready")
   for kind in 0..1_000_000 { queue.report(kind, now) }
   _ = queue.next(now)
-  queue.finish(long_run, :done, now) catch _ { panic("the run is in progress") }
+  finish(edit queue, long_run, :done, now)
   for key in 0..1_000_000 { queue.forget(key) }
   if at_first - memory_left() > 32_000 { panic("the queue kept the memory of what has left") }
   check(queue.explain_all(now).size == 1)
 }
 
 fn main() {
-  within_memory(500 * megabyte, "a million keys", one_run_left_of_a_million)
+  within(megabytes(1), "keys that come and go", keys_that_come_and_go)
+  within(megabytes(500), "a million keys", one_run_left_of_a_million)
   for exit in Exit.all {
     for is_failing in [false, true] {
-      within_memory(25 * megabyte, "jobs in turn", () => one_key_left_of_each_job(is_failing, exit))
+      within(megabytes(25), "jobs in turn", () => one_key_left_of_each_job(is_failing, exit))
     }
 
     for keys_left in [0, 1] {
-      within_memory(
-        40 * megabyte,
-        "queues in turn",
-        () => queues_in_turn(100, false, exit, keys_left),
-      )
+      within(megabytes(40), "queues in turn", () => queues_in_turn(100, false, exit, keys_left))
     }
   }
 
-  within_memory(120 * megabyte, "failing queues", () => queues_in_turn(25, true, :forgotten, 0))
+  within(megabytes(120), "failing queues", () => queues_in_turn(25, true, :forgotten, 0))
 }

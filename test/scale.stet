@@ -4,15 +4,13 @@ import cores
 import tasks
 import ../pool
 import ../workqueue { Outcome, Queue, Run }
+import ./helpers { Event, check, drain, finish, start, within }
 import ./stopping { stop_after }
 
 const key_count = 1_000_000
 
-type Event = everyone | only(Int)
-
-fn check(holds: Bool) {
-  if not holds { panic("the queue gave a wrong answer") }
-}
+// This stops a stage that should take a second or two, and would take minutes if a call scanned.
+const cpu_limit = tasks.Limits { cpu: :total(30s) }
 
 fn timed(stage: Str, work: fn()) {
   began = Clock.monotonic()
@@ -20,20 +18,11 @@ fn timed(stage: Str, work: fn()) {
   Console.print("{stage}: {(Clock.monotonic() - began).ms()} ms")
 }
 
-// Runs the keys that are ready, and returns how many runs that took.
-fn drain(
-  edit queue: Queue<Int, Event>,
-  now: MonotonicTime,
-  work: fn(Int) -> Outcome<Event>,
-) -> Int {
-  var count = 0
-  while queue.next(now) is some(run) {
-    finish(edit queue, run, work(run.key), now)
-    count += 1
-  }
-
-  count
+fn timed_stage(stage: Str, work: concurrent fn()) {
+  timed(stage, () => within(cpu_limit, stage, work))
 }
+
+// The stages from here on use a plain queue.
 
 fn plain_queue() {
   now = Clock.monotonic()
@@ -41,7 +30,9 @@ fn plain_queue() {
   var queue = Queue<Int, Event>.new()
   timed("mark twice", () => for n in 0..2 * key_count { queue.mark(n % key_count, now) })
   timed("run and delay", () => {
-    check(drain(edit queue, now, key => :later((1 + key * 7919 % key_count) * 1ms)) == key_count)
+    check(
+      drain(edit queue, now, key => :later((1 + key * 7919 % key_count) * 1ms)).size == key_count
+    )
   })
 
   timed(
@@ -49,7 +40,7 @@ fn plain_queue() {
     () => for key in 0..key_count by 100 { check(queue.explain(key, later) is :ready(_)) },
   )
   timed("run and park", () => {
-    check(drain(edit queue, later, key => :park([:everyone, :only(key)])) == key_count)
+    check(drain(edit queue, later, key => :park([:everyone, :only(key)])).size == key_count)
   })
 
   timed("explain all", () => check(queue.explain_all(later).size == key_count))
@@ -67,7 +58,7 @@ fn plain_queue() {
     () => for run in runs { finish(edit queue, run, :park([:only(run.key)]), later) },
   )
 
-  timed("run and finish", () => check(drain(edit queue, later, _ => :done) == key_count))
+  timed("run and finish", () => check(drain(edit queue, later, _ => :done).size == key_count))
   check(queue.explain_all(later).is_empty())
 }
 
@@ -77,7 +68,9 @@ fn failing_queue() {
   var queue = Queue<Int, Event>.new()
   for key in 0..key_count { queue.mark(key, now) }
   timed("run and fail", () => {
-    check(drain(edit queue, now, key => :failed("timeout", [:everyone, :only(key)])) == key_count)
+    check(
+      drain(edit queue, now, key => :failed("timeout", [:everyone, :only(key)])).size == key_count
+    )
   })
 
   timed("mark in vain", () => for key in 0..key_count { queue.mark(key, now) })
@@ -87,11 +80,11 @@ fn failing_queue() {
 
   timed("retry half", () => for key in 0..key_count by 2 { queue.retry_now(key, now) })
   timed("cure the rest at once", () => queue.report(:everyone, now))
-  check(drain(edit queue, now, _ => :failed("timeout", [:everyone])) == key_count)
+  check(drain(edit queue, now, _ => :failed("timeout", [:everyone])).size == key_count)
 
   // Only the first of these may pay for the keys whose waits have ended.
   timed("report after the waits", () => for _ in 0..key_count { queue.report(:everyone, later) })
-  timed("run and recover", () => check(drain(edit queue, later, _ => :done) == key_count))
+  timed("run and recover", () => check(drain(edit queue, later, _ => :done).size == key_count))
   check(queue.explain_all(later).is_empty())
 }
 
@@ -99,7 +92,7 @@ fn one_key_that_always_fails() {
   var now = Clock.monotonic(), queue = Queue<Int, Event>.new()
   queue.mark(0, now)
   for _ in 0..key_count {
-    check(drain(edit queue, now, _ => :failed("timeout", [])) == 1)
+    check(drain(edit queue, now, _ => :failed("timeout", [])).size == 1)
     now += 5m
   }
 
@@ -129,29 +122,6 @@ fn forget_all(place: Place) {
   check(queue.explain_all(now).is_empty() and queue.next_due() is none)
 }
 
-// Every key and kind is new, and one key stays in line throughout. The limit on memory is too small
-// to keep even a number for each.
-fn keys_that_come_and_go() {
-  now = Clock.monotonic()
-  var queue = Queue<Int, Event>.new()
-  finish(edit queue, start(edit queue, -1, now), :failed("timeout", [:everyone]), now)
-  for key in 0..key_count {
-    run = start(edit queue, key, now)
-    if key % 5 == 0 { queue.forget(key) }
-    outcome: Outcome<Event> = match key % 4 {
-      0 => :later(0s)
-      1 => :later(1h)
-      2 => :park([:everyone, :only(key)])
-      else => :failed("timeout", [:everyone, :only(key)])
-    }
-
-    finish(edit queue, run, outcome, now)
-    if key % 5 != 0 { queue.forget(key) }
-  }
-
-  check(queue.explain_all(now).size == 1)
-}
-
 // A queue that shrank its tables at a fixed size, or too eagerly, would move them all on each wave.
 fn keys_that_rise_and_fall() {
   now = Clock.monotonic()
@@ -169,7 +139,7 @@ fn keys_that_rise_and_fall() {
 
   for _ in 0..key_count / 1000 {
     for key in -2..1000 { queue.mark(key, now) }
-    check(drain(edit queue, now, _ => :done) == 1002)
+    check(drain(edit queue, now, _ => :done).size == 1002)
   }
 }
 
@@ -183,26 +153,6 @@ fn one_long_run() {
   check(queue.explain(0, now) is :ready(_))
 }
 
-// Stops a stage that should take a second or two, and would take minutes if a call scanned.
-fn with_cpu_limit(work: concurrent fn()) {
-  tasks.isolated(limits: tasks.Limits { cpu: :total(30s) }, work) catch _ {
-    panic("a stage was stopped")
-  }
-}
-
-fn with_little_memory(work: concurrent fn()) {
-  tasks.isolated(limits: tasks.Limits { memory: 1 << 20 }, work) catch _ {
-    panic("a stage was stopped")
-  }
-}
-
-fn start(edit queue: Queue<Int, Event>, key: Int, now: MonotonicTime) -> Run<Int, Event> {
-  queue.mark(key, now)
-  run = queue.next(now) else panic("the key is ready")
-  check(run.key == key)
-  run
-}
-
 // The queue keeps these events for one long run, and they're nothing to the runs that began later.
 fn explain_after_long_run() {
   now = Clock.monotonic()
@@ -214,15 +164,6 @@ fn explain_after_long_run() {
   check(
     all.count(entry => entry.1 is :running(running) and running.events.is_empty()) == all.size - 1
   )
-}
-
-fn finish(
-  edit queue: Queue<Int, Event>,
-  run: Run<Int, Event>,
-  outcome: Outcome<Event>,
-  now: MonotonicTime,
-) {
-  queue.finish(run, outcome, now) catch _ { panic("the run is in progress") }
 }
 
 // Every part of the queue is large: the line, the parked keys, the runs and the events they've
@@ -268,6 +209,8 @@ fn every_call_in_a_crowd() {
 
   check(queue.explain_all(now).size == key_count)
 }
+
+// The stages from here on use a pool's queue.
 
 locked port Jobs = pool.SharedQueue<Int, Event>
 
@@ -322,17 +265,20 @@ fn report_after_stop() {
 
 fn main() {
   plain_queue()
-  with_cpu_limit(failing_queue)
-  timed("fail one key a million times", () => with_cpu_limit(one_key_that_always_fails))
-  for place in Place.all { with_cpu_limit(() => forget_all(place)) }
-  timed("make and forget a million keys", () => with_little_memory(keys_that_come_and_go))
-  timed("rise and fall", () => with_cpu_limit(keys_that_rise_and_fall))
-  timed("every call in a crowd", () => with_cpu_limit(every_call_in_a_crowd))
+  within(cpu_limit, "failing keys", failing_queue)
+  timed_stage("fail one key a million times", one_key_that_always_fails)
+  for place in Place.all {
+    within(cpu_limit, "forget {place} keys", () => forget_all(place))
+  }
+
+  timed_stage("rise and fall", keys_that_rise_and_fall)
   timed("report during one long run", one_long_run)
-  timed("explain the runs that came after it", () => with_cpu_limit(explain_after_long_run))
+  timed_stage("explain the runs that came after it", explain_after_long_run)
+  timed_stage("every call in a crowd", every_call_in_a_crowd)
+
   timed("200,000 runs by 8 workers", () => shared_queue(1, 8))
   timed("200,000 runs by 1,000 workers", () => shared_queue(1, 1000))
   timed("200,000 runs on 3 cores", () => shared_queue(3, 8))
-  with_cpu_limit(forget_in_shared_queue)
-  with_cpu_limit(report_after_stop)
+  within(cpu_limit, "forget in a pool", forget_in_shared_queue)
+  within(cpu_limit, "report after a stop", report_after_stop)
 }
