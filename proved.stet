@@ -1,96 +1,17 @@
 // The package's rules, proved over any history of calls. A law about several calls is a function
 // that makes them. This file is only here for its proofs, and the package's users can't import it.
 //
+// The laws are grouped under the numbers of the rules in NOTES.md. Rules 7 and 11 are about single
+// calls, so they're claims in workqueue.stet, on `Queue`, `explain` and `forget`. Rules 12 and 13
+// are only tested, as is the part of rule 1 that's about cleanups.
+//
 // Forgetting a key ends what the queue owes it. So a law that promises a key a run or a place only
 // holds while that key isn't forgotten, as its requirements say. Other keys may be.
+part inner/histories
+
 import ./workqueue { Outcome, Queue, Run }
 
-pub type Event = disk | node(Int)
-pub type Jobs = Queue<Text, Event>
-pub type Job = Run<Text, Event>
-
-// Anything that anyone may do to a queue, at any time, even one that's out of order.
-pub data Call { action: Action, now: MonotonicTime }
-
-pub type Action =
-  | mark(Text)
-  | retry_now(Text)
-  | forget(Text)
-  | report(Event)
-  | next
-  | finish(Job, Outcome<Event>, Duration)
-  | give_back(Job)
-
-// Whether a call could move a key that isn't running, other than by giving it out.
-spec fn concerns(call: Call, queue: Jobs, key: Text) -> Bool {
-  match call.action {
-    :mark(other) =>
-      other == key and not queue.is_backing_off(key, call.now) and not queue.is_ready(key, call.now)
-    :retry_now(other) | :forget(other) => other == key
-    :report(event) => queue.has_named(key, event)
-    else => false
-  }
-}
-
-// Makes a call, and returns the run that it started, if any.
-fn make(edit queue: Jobs, call: Call) -> Job? {
-  claim if result is some(run) { (old queue).is_ready(run.key, call.now) }
-
-  // This spares each law below a long search through the kinds of call.
-  claim every key: Text {
-    if not (old queue).is_running(key) and not concerns(call, old queue, key) {
-      queue.keeps(old queue, key) or (result is some(run) and run.key == key)
-    }
-  }
-
-  match call.action {
-    :mark(key) => queue.mark(key, call.now)
-    :retry_now(key) => queue.retry_now(key, call.now)
-    :forget(key) => queue.forget(key)
-    :report(event) => queue.report(event, call.now)
-    :next => return queue.next(call.now)
-    :finish(run, outcome, min_backoff) => queue.finish(
-      run, outcome, call.now, min_backoff,
-    ) catch _ {}
-    :give_back(run) => queue.give_back(run, call.now) catch _ {}
-  }
-
-  none
-}
-
-// The calls may still finish any other run, even one from another queue with the same key and id.
-fn never_finishes(calls: [Call], run: Job) -> Bool {
-  not calls.any(
-    call => call.action is :finish(other, _, _) | :give_back(other) and is_same_run(other, run)
-  )
-}
-
-fn is_same_run(a: Job, b: Job) -> Bool {
-  a.queue_id == b.queue_id and a.key == b.key and a.id == b.id and a.began == b.began
-}
-
-fn is_mark(call: Call, key: Text) -> Bool {
-  call.action is :mark(other) | :retry_now(other) and other == key
-}
-
-fn never_marks(calls: [Call], key: Text) -> Bool { not calls.any(call => is_mark(call, key)) }
-
-fn never_retries(calls: [Call], key: Text) -> Bool {
-  not calls.any(call => call.action is :retry_now(other) and other == key)
-}
-
-fn never_forgets(calls: [Call], key: Text) -> Bool {
-  not calls.any(call => call.action is :forget(other) and other == key)
-}
-
-// Whether the run's key hasn't been forgotten since it began, and isn't by these calls.
-spec fn is_remembered(queue: Jobs, run: Job, calls: [Call]) -> Bool {
-  not queue.was_forgotten_during_run(run.key) and never_forgets(calls, run.key)
-}
-
-fn never_reports(calls: [Call], event: Event) -> Bool {
-  not calls.any(call => call.action is :report(other) and other == event)
-}
+// Rule 1: a key is never held by two workers.
 
 // Makes the calls that come while a run is in progress, and returns how many of them were given its
 // key. Nobody else gets the key, even if it's forgotten. The run never invents a mark, a retry or
@@ -166,6 +87,47 @@ pub fn while_running(edit queue: Jobs, run: Job, calls: [Call]) -> Int {
   times_given
 }
 
+// A worker can't end someone else's run by finishing its own a second time.
+pub fn finish_twice(
+  edit queue: Jobs,
+  run: Job,
+  outcome: Outcome<Event>,
+  calls: [Call],
+  now: MonotonicTime,
+) {
+  claim fails
+
+  queue.finish(run, outcome, now)
+  for call in calls {
+    invariant queue.has_ended(run)
+
+    _ = make(edit queue, call)
+  }
+
+  queue.finish(run, outcome, now)
+}
+
+// A queue never accepts a run from one that has another id, whatever has been done to it.
+pub fn finish_elsewhere(
+  edit source: Jobs,
+  edit queue: Jobs,
+  calls: [Call],
+  outcome: Outcome<Event>,
+  now: MonotonicTime,
+) -> Bool {
+  proved require source.id != queue.id
+
+  claim not result
+
+  run = source.next(now) else return false
+  for call in calls { _ = make(edit queue, call) }
+
+  queue.finish(run, outcome, now) catch _ { return false }
+  true
+}
+
+// Rule 2: marks during a run cause exactly one more run.
+
 // A mark during a run makes the key ready at its end, whatever happens in between. If the run
 // fails, the key is ready by the end of the longest wait.
 pub fn mark_during_run(
@@ -201,6 +163,23 @@ pub fn run_without_mark(edit queue: Jobs, calls: [Call], now: MonotonicTime) -> 
   run
 }
 
+// A key that's idle is never given to a worker until it's marked.
+pub fn while_idle(edit queue: Jobs, key: Text, calls: [Call]) -> Bool {
+  proved require queue.is_idle(key) and never_marks(calls, key)
+
+  claim not result and queue.is_idle(key)
+
+  for call in calls {
+    invariant queue.is_idle(key)
+
+    if make(edit queue, call) is some(run) and run.key == key { return true }
+  }
+
+  false
+}
+
+// Rule 3: a parked key never misses an event.
+
 // An event during a run makes the key ready as soon as it's parked on that kind, whatever happens
 // in between.
 pub fn event_before_parking(
@@ -220,11 +199,6 @@ pub fn event_before_parking(
   queue.report(event, reported_at)
   _ = while_running(edit queue, run, calls)
   queue.finish(run, :park(kinds), now)
-}
-
-// Whether a key is ready by `now`, or else by the time that one of the calls gave.
-spec fn is_ready_by_latest(queue: Jobs, key: Text, calls: [Call], now: MonotonicTime) -> Bool {
-  queue.is_ready(key, now) or any call in calls { queue.is_ready(key, call.now) }
 }
 
 // A key that's parked on a kind is ready after a report of that kind, unless it has run already,
@@ -250,6 +224,50 @@ pub fn event_after_parking(
 
   queue.report(event, now)
   false
+}
+
+// Rules 4, 5 and 6: no key is lost or passed over, or run before its time.
+
+// A key that's ready stays ready until a worker is given it, which this returns true for.
+pub fn while_ready(edit queue: Jobs, key: Text, now: MonotonicTime, calls: [Call]) -> Bool {
+  proved require queue.is_ready(key, now) and never_forgets(calls, key)
+
+  claim result or queue.is_ready(key, now)
+
+  for call in calls {
+    invariant queue.is_ready(key, now)
+
+    if make(edit queue, call) is some(run) and run.key == key { return true }
+  }
+
+  false
+}
+
+// Nobody jumps the line, or can starve a key by rerunning. This returns the keys that are given out
+// while one waits its turn. Each was ahead of it from the start, and none is given out twice.
+pub fn while_in_line(edit queue: Jobs, key: Text, calls: [Call]) -> List<Text> {
+  proved require never_forgets(calls, key)
+  proved require every call in calls { queue.is_ready(key, call.now) }
+
+  claim queue.is_running(key) or queue.keeps_place(old queue, key)
+  claim every other in result { (old queue).is_ahead(other, key) }
+  claim every i in 0..result.size {
+    every j in 0..i { result[i] != result[j] }
+  }
+
+  var given = List<Text>()
+  for call in calls {
+    invariant queue.keeps_place(old queue, key)
+    invariant every other: Text {
+      if queue.is_ahead(other, key) { (old queue).is_ahead(other, key) and not given.has(other) }
+    }
+
+    run = make(edit queue, call) else continue
+    if run.key == key { break }
+    given.push(run.key)
+  }
+
+  given
 }
 
 // A key stays parked on just the kinds that its worker gave, and nobody is given it, for as long as
@@ -316,6 +334,8 @@ pub fn while_delayed(
   none
 }
 
+// Rule 8: a failed key isn't run before its wait is over.
+
 // A failed key is never given out before its wait is over, however often it's marked, during its
 // run or after, unless it's retried now or a kind that it named is reported. This returns the time
 // of the call that was given it, if any was.
@@ -362,6 +382,8 @@ pub fn while_backing_off(
   none
 }
 
+// Rule 9: a failed key is always run again, and never misses an event or a retry.
+
 // Nothing but forgetting can lose a failed key, put it off past the longest wait, or change its
 // count before it runs again. This returns that run, if it has begun.
 pub fn after_failing(
@@ -393,15 +415,6 @@ pub fn after_failing(
   }
 
   none
-}
-
-// Whether a call ends the wait of a key that failed and named these kinds.
-fn is_cure(call: Call, key: Text, kinds: [Event]) -> Bool {
-  match call.action {
-    :retry_now(other) => other == key
-    :report(event) => kinds.has(event)
-    else => false
-  }
 }
 
 // A retry or a named event during a run makes the key ready as soon as the run fails, whatever
@@ -458,62 +471,7 @@ pub fn cure_after_failing(
   false
 }
 
-// A key that's ready stays ready until a worker is given it, which this returns true for.
-pub fn while_ready(edit queue: Jobs, key: Text, now: MonotonicTime, calls: [Call]) -> Bool {
-  proved require queue.is_ready(key, now) and never_forgets(calls, key)
-
-  claim result or queue.is_ready(key, now)
-
-  for call in calls {
-    invariant queue.is_ready(key, now)
-
-    if make(edit queue, call) is some(run) and run.key == key { return true }
-  }
-
-  false
-}
-
-// Nobody jumps the line, or can starve a key by rerunning. This returns the keys that are given out
-// while one waits its turn. Each was ahead of it from the start, and none is given out twice.
-pub fn while_in_line(edit queue: Jobs, key: Text, calls: [Call]) -> List<Text> {
-  proved require never_forgets(calls, key)
-  proved require every call in calls { queue.is_ready(key, call.now) }
-
-  claim queue.is_running(key) or queue.keeps_place(old queue, key)
-  claim every other in result { (old queue).is_ahead(other, key) }
-  claim every i in 0..result.size {
-    every j in 0..i { result[i] != result[j] }
-  }
-
-  var given = List<Text>()
-  for call in calls {
-    invariant queue.keeps_place(old queue, key)
-    invariant every other: Text {
-      if queue.is_ahead(other, key) { (old queue).is_ahead(other, key) and not given.has(other) }
-    }
-
-    run = make(edit queue, call) else continue
-    if run.key == key { break }
-    given.push(run.key)
-  }
-
-  given
-}
-
-// A key that's idle is never given to a worker until it's marked.
-pub fn while_idle(edit queue: Jobs, key: Text, calls: [Call]) -> Bool {
-  proved require queue.is_idle(key) and never_marks(calls, key)
-
-  claim not result and queue.is_idle(key)
-
-  for call in calls {
-    invariant queue.is_idle(key)
-
-    if make(edit queue, call) is some(run) and run.key == key { return true }
-  }
-
-  false
-}
+// Rule 10: a forgotten key isn't run until it's marked, and then it starts afresh.
 
 // Wherever a key was, nobody is given it between its forgetting and its next mark, and it's idle
 // once no run holds it. This returns true if someone was given it.
@@ -583,43 +541,4 @@ pub fn mark_during_forgotten_run(
   _ = make(edit queue, mark)
   _ = while_running(edit queue, run, after)
   queue.finish(run, outcome, now, min_backoff)
-}
-
-// A worker can't end someone else's run by finishing its own a second time.
-pub fn finish_twice(
-  edit queue: Jobs,
-  run: Job,
-  outcome: Outcome<Event>,
-  calls: [Call],
-  now: MonotonicTime,
-) {
-  claim fails
-
-  queue.finish(run, outcome, now)
-  for call in calls {
-    invariant queue.has_ended(run)
-
-    _ = make(edit queue, call)
-  }
-
-  queue.finish(run, outcome, now)
-}
-
-// A queue never accepts a run from one that has another id, whatever has been done to it.
-pub fn finish_elsewhere(
-  edit source: Jobs,
-  edit queue: Jobs,
-  calls: [Call],
-  outcome: Outcome<Event>,
-  now: MonotonicTime,
-) -> Bool {
-  proved require source.id != queue.id
-
-  claim not result
-
-  run = source.next(now) else return false
-  for call in calls { _ = make(edit queue, call) }
-
-  queue.finish(run, outcome, now) catch _ { return false }
-  true
 }
