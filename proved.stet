@@ -226,7 +226,7 @@ pub fn event_after_parking(
   false
 }
 
-// Rules 4, 5 and 6: no key is lost or passed over, or run before its time.
+// Rules 4 and 5: no key is lost or passed over, and a mark never costs one its place.
 
 // A key that's ready stays ready until a worker is given it, which this returns true for.
 pub fn while_ready(edit queue: Jobs, key: Text, now: MonotonicTime, calls: [Call]) -> Bool {
@@ -279,26 +279,19 @@ pub fn while_parked(
   now: MonotonicTime,
   calls: [Call],
 ) -> Bool {
-  proved require queue.is_current(run)
+  proved require queue.is_current(run) and is_remembered(queue, run, calls)
   proved require not queue.was_marked_during_run(run.key) and never_marks(calls, run.key)
   proved require every kind in kinds {
     not queue.heard_during_run(run.key, kind) and never_reports(calls, kind)
   }
 
-  spec is_kept = is_remembered(old queue, run, calls)
-
-  claim succeeds and not result
-  claim if is_kept {
-    queue.is_parked(run.key)
-      and every event: Event { queue.is_parked_on(run.key, event) == kinds.has(event) }
-  }
+  claim succeeds and not result and queue.is_parked(run.key)
+  claim every event: Event { queue.is_parked_on(run.key, event) == kinds.has(event) }
 
   queue.finish(run, :park(kinds), now)
   for call in calls {
-    invariant queue.is_parked(run.key) or (not is_kept and queue.is_idle(run.key))
-    invariant every event: Event {
-      if queue.is_parked(run.key) { queue.has_named(run.key, event) == kinds.has(event) }
-    }
+    invariant queue.is_parked(run.key)
+    invariant every event: Event { queue.has_named(run.key, event) == kinds.has(event) }
 
     if make(edit queue, call) is some(other) and other.key == run.key { return true }
   }
@@ -315,18 +308,73 @@ pub fn while_delayed(
   now: MonotonicTime,
   calls: [Call],
 ) -> MonotonicTime? {
+  proved require queue.is_current(run) and is_remembered(queue, run, calls)
+  proved require not queue.was_marked_during_run(run.key) and never_marks(calls, run.key)
+
+  spec due = now + max(delay, 0s)
+
+  claim succeeds and if result is some(time) { time >= due } else { queue.due(run.key) == due }
+
+  queue.finish(run, :later(delay), now)
+  for call in calls {
+    invariant queue.is_delayed_until(run.key, due)
+
+    if make(edit queue, call) is some(other) and other.key == run.key { return call.now }
+  }
+
+  none
+}
+
+// Rule 6: a key isn't run while it's parked or delayed. This promises it nothing, and so it holds
+// even if the key is forgotten.
+
+// This returns true if someone was given the key, though it had no mark and none of its events.
+pub fn run_while_parked(
+  edit queue: Jobs,
+  run: Job,
+  kinds: List<Event>,
+  now: MonotonicTime,
+  calls: [Call],
+) -> Bool {
+  proved require queue.is_current(run)
+  proved require not queue.was_marked_during_run(run.key) and never_marks(calls, run.key)
+  proved require every kind in kinds {
+    not queue.heard_during_run(run.key, kind) and never_reports(calls, kind)
+  }
+
+  claim succeeds and not result
+
+  queue.finish(run, :park(kinds), now)
+  for call in calls {
+    invariant queue.is_parked(run.key) or queue.is_idle(run.key)
+    invariant every event: Event {
+      if queue.has_named(run.key, event) { kinds.has(event) }
+    }
+
+    if make(edit queue, call) is some(other) and other.key == run.key { return true }
+  }
+
+  false
+}
+
+// This returns the time of the call that was given the key, if any was, though it had no mark.
+pub fn run_after_delay(
+  edit queue: Jobs,
+  run: Job,
+  delay: Duration,
+  now: MonotonicTime,
+  calls: [Call],
+) -> MonotonicTime? {
   proved require queue.is_current(run)
   proved require not queue.was_marked_during_run(run.key) and never_marks(calls, run.key)
 
   spec due = now + max(delay, 0s)
-  spec is_kept = is_remembered(old queue, run, calls)
 
   claim succeeds and if result is some(time) { time >= due }
-  claim if succeeds and result is none and is_kept { queue.due(run.key) == due }
 
   queue.finish(run, :later(delay), now)
   for call in calls {
-    invariant queue.is_delayed_until(run.key, due) or (not is_kept and queue.is_idle(run.key))
+    invariant queue.is_delayed_until(run.key, due) or queue.is_idle(run.key)
 
     if make(edit queue, call) is some(other) and other.key == run.key { return call.now }
   }
@@ -440,7 +488,7 @@ pub fn cure_before_failing(
 }
 
 // A failed key is ready after a retry or a named event, unless it has run already, which this
-// returns true for. `latest` is the cure's own time, unless another call gave a later one.
+// returns true for. If a call that gave a later time woke it first, it's ready from then.
 pub fn cure_after_failing(
   edit queue: Jobs,
   run: Job,
@@ -450,18 +498,18 @@ pub fn cure_after_failing(
   now: MonotonicTime,
   calls: [Call],
   cure: Call,
-  latest: MonotonicTime,
 ) -> Bool {
   proved require queue.is_current(run) and is_cure(cure, run.key, kinds)
   proved require is_remembered(queue, run, calls)
-  proved require max(now, cure.now) <= latest and every call in calls { call.now <= latest }
 
-  claim succeeds and (result or queue.is_ready(run.key, latest))
+  spec cured_at = max(now, cure.now)
+
+  claim succeeds and (result or is_ready_by_latest(queue, run.key, calls, cured_at))
 
   queue.finish(run, :failed(message, kinds), now, min_backoff)
   for call in calls {
-    invariant queue.is_ready(run.key, latest)
-      or (queue.is_backing_off(run.key, latest)
+    invariant is_ready_by_latest(queue, run.key, calls, cured_at)
+      or (queue.is_backing_off(run.key, cured_at)
         and every kind in kinds { queue.has_named(run.key, kind) })
 
     if make(edit queue, call) is some(other) and other.key == run.key { return true }

@@ -32,11 +32,24 @@ spec fn concerns(call: Call, queue: Jobs, key: Text) -> Bool {
 fn make(edit queue: Jobs, call: Call) -> Job? {
   claim if result is some(run) { (old queue).is_ready(run.key, call.now) }
 
-  // This spares each law below a long search through the kinds of call.
+  // These spare each law a long search through the kinds of call.
   claim every key: Text {
     if not (old queue).is_running(key) and not concerns(call, old queue, key) {
       queue.keeps(old queue, key) or (result is some(run) and run.key == key)
     }
+  }
+
+  claim every key: Text {
+    if (old queue).due(key) is some(due) and not is_forget(call, key) {
+      (result is some(run) and run.key == key)
+        or (queue.is_ready(key, due)
+          and queue.keeps_failures(old queue, key)
+          and (queue.is_ready(key, call.now) or queue.waits_as_in(old queue, key)))
+    }
+  }
+
+  claim every key: Text {
+    if (old queue).is_gone(key) and not is_mark(call, key) { queue.is_gone(key) }
   }
 
   match call.action {
@@ -75,9 +88,9 @@ fn never_retries(calls: [Call], key: Text) -> Bool {
   not calls.any(call => call.action is :retry_now(other) and other == key)
 }
 
-fn never_forgets(calls: [Call], key: Text) -> Bool {
-  not calls.any(call => call.action is :forget(other) and other == key)
-}
+fn is_forget(call: Call, key: Text) -> Bool { call.action is :forget(other) and other == key }
+
+fn never_forgets(calls: [Call], key: Text) -> Bool { not calls.any(call => is_forget(call, key)) }
 
 // Whether the run's key hasn't been forgotten since it began, and isn't by these calls.
 spec fn is_remembered(queue: Jobs, run: Job, calls: [Call]) -> Bool {
