@@ -48,8 +48,9 @@ These are the ones that neither SPEC.md nor README.md gives.
 - Retry now is explained as a mark. If a mark and an event both came during a run, the next run's
   reason is the mark. If the run failed, that's so only for retry now, since a plain mark ends no
   wait. Of several events, it's the first in the worker's list.
-- After a run that was canceled, or whose whole pool was stopped, the reason is `delay_ended`. It's
-  `marked_during_run` if the key was marked during that run, or after its forgetting in any run.
+- After a run that was canceled, or whose whole pool was stopped, the reason is `delay_ended` unless
+  the key was marked. If a key is forgotten and then marked during a run, the reason is
+  `marked_during_run`, however that run ends.
 - A running key's explanation lists the kinds that it has seen in the order of their latest reports.
   If it's forgotten, those are still listed but can't cause a run, and its failures and earlier
   marks are no longer shown.
@@ -68,7 +69,7 @@ These are the ones that neither SPEC.md nor README.md gives.
 - If a `Queue` is given a time that's earlier than its last, no key is lost. But a key that's marked
   with that time goes ahead of those marked before it, even if it was already ready. At a time
   before a key became ready, it isn't given out, and is shown as delayed, or as backing off if it's
-  due at the end of such a wait.
+  due at the end of such a wait. Pools read the clock themselves, and aren't affected.
 - A run that never ends holds its key for good, even if that's forgotten.
 - Events that no run needs any more are dropped within as many further reports or ends of runs as
   there are runs in progress.
