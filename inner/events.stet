@@ -73,7 +73,8 @@ pub fn EventLog.drop_before(edit self, first_report: Int) {
     }
   }
 
-  while @by_report.map.first() is some(first) and first.key < first_report {
+  for _ in 0..@by_report.map.size {
+    if @by_report.map.first() is some(first) and first.key >= first_report { break }
     entry = @by_report.pop_first() else panic("it has a first entry")
     @last_report.remove(entry.value)
   }
