@@ -235,6 +235,7 @@ pub fn while_ready(edit queue: Jobs, key: Text, now: MonotonicTime, calls: [Call
   claim result or queue.is_ready(key, now)
 
   for call in calls {
+    // Only `next` and forgetting take a key out of line, and no call makes it due any later.
     invariant queue.is_ready(key, now)
 
     if make(edit queue, call) is some(run) and run.key == key { return true }
