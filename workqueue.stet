@@ -156,7 +156,7 @@ pub fn Queue.forget(edit self, key: K) {
   claim every other: K { other == key or @keeps(old self, other) }
   claim @runs.next_id == old @runs.next_id
 
-  @clear_failures(key)
+  @failures.remove(key)
   @parking.remove(key)
   @line.remove(key)
   @runs.forget(key)
@@ -318,7 +318,7 @@ pub fn Queue.finish(
   // An answer that's ignored asks for nothing, as `done` does.
   var answer: Outcome<Kind> = if hold.is_forgotten { :done } else { outcome }
   failure_count = @update_failures(run.key, edit answer)
-  if @reason_to_rerun(run.key, hold, answer) is some(reason) {
+  if @reason_to_rerun(hold, answer) is some(reason) {
     @line.put(run.key, now, reason)
   } else {
     match take answer {
@@ -346,18 +346,18 @@ fn Queue.update_failures(edit self, key: K, edit answer: Outcome<Kind>) -> Int {
     @failures.put(key, Failures { count, message: replace(edit message, "") })
     count
   } else {
-    @clear_failures(key)
+    @failures.remove(key)
     0
   }
 }
 
 // Returns what came during a run that overrides its answer, and makes its key ready at once. A mark
 // is looked for before an event, but only a retry overrides a failure.
-fn Queue.reason_to_rerun(self, key: K, hold: Hold, answer: Outcome<Kind>) -> Reason<Kind>? {
+fn Queue.reason_to_rerun(self, hold: Hold, answer: Outcome<Kind>) -> Reason<Kind>? {
   is_overridden = if answer is :failed(_, _) { hold.mark is :retry } else { hold.is_marked() }
   if is_overridden { return :marked_during_run }
   :park(kinds) | :failed(_, kinds) = answer else return none
-  :event_during_run(try kinds.first_where(kind => @runs.has_heard(key, kind)))
+  :event_during_run(try @runs.first_heard(hold, kinds))
 }
 
 // Ends a run that was cut short, and so says nothing about its key. The key joins the back of the
@@ -480,10 +480,6 @@ pub fn Queue.explain_all(self, now: MonotonicTime) -> List<(K, Status<Kind>)> {
 // that.
 internal fn Queue.failures_of(self, key: K) -> read Failures? {
   if @failures.is_empty() { none } else { @failures.get(key) }
-}
-
-fn Queue.clear_failures(edit self, key: K) {
-  if not @failures.is_empty() { @failures.remove(key) }
 }
 
 internal fn Queue.failure_count(self, key: K) -> Int {

@@ -121,6 +121,12 @@ pub fn Runs.has_heard(self, key: K, kind: Kind) -> Bool {
   @holds.get(key) is some(hold) and @events.has_since(hold.first_report, kind)
 }
 
+// Returns the first of these kinds that has been reported since the hold's run began.
+pub fn Runs.first_heard(self, hold: Hold, kinds: [Kind]) -> Kind? {
+  if @events.is_empty() { return none }
+  kinds.first_where(kind => @events.has_since(hold.first_report, kind))
+}
+
 // Returns the kinds in the order of their latest reports.
 pub fn Runs.events_heard(self, hold: Hold) -> Set<Kind> { @events.kinds_since(hold.first_report) }
 

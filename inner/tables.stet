@@ -21,6 +21,7 @@ pub fn Table.put(edit self, take key: K, take value: V) -> ignorable V? { @map.p
 
 // As in a Map, the last entry moves into the gap.
 pub fn Table.remove(edit self, key: K) -> ignorable V? {
+  if @map.is_empty() { return none }  // A Map would hash the key even so.
   value = try @map.swap_remove(key)
   if @peak.should_shrink(@map.size) { @map.shrink_to_fit() }
   value
